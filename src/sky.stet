@@ -1,0 +1,38 @@
+// Places on the sky. Distances are worked out between unit vectors, which have no seam at right
+// ascension 0 and nothing special at the poles.
+import vectors
+
+pub type Vector = vectors.Vec3<F64>
+
+// Right ascension and declination, in degrees.
+pub data Position { ra: F64, dec: F64 }
+
+pub fn Position.direction(self) -> Vector {
+  (ra, dec) = (@ra.to_radians(), @dec.to_radians())
+  vectors.vec3(dec.cos() * ra.cos(), dec.cos() * ra.sin(), dec.sin())
+}
+
+// At a pole, this is the east of someone who arrived along the position's own meridian.
+pub fn Position.east(self) -> Vector {
+  ra = @ra.to_radians()
+  vectors.vec3(-ra.sin(), ra.cos(), 0.0)
+}
+
+pub fn Position.north(self) -> Vector { @direction().cross(@east()) }
+
+// Whether the straight line between two directions is at most `chord` long. A chord is never longer
+// than its angle in radians, so passing an angle errs on the side of true.
+pub fn are_within(a: Vector, b: Vector, chord: F64) -> Bool {
+  (a - b).length_squared() <= chord * chord
+}
+
+test "right ascension 0 and 360 are the same place" {
+  start = Position { ra: 0.0, dec: 20.0 }
+  expect are_within(start.direction(), Position { ..start, ra: 360.0 }.direction(), 1e-12)
+}
+
+test "east and north point the way that the coordinates grow" {
+  here = Position { ra: each(0.0, 100.0, 359.99), dec: each(-89.0, 0.0, 60.0) }
+  expect Position { ..here, ra: here.ra + 0.1 }.direction().dot(here.east()) > 0.0
+  expect Position { ..here, dec: here.dec + 0.1 }.direction().dot(here.north()) > 0.0
+}
