@@ -4,6 +4,19 @@ import vectors
 
 pub type Vector = vectors.Vec3<F64>
 
+// An angle in millionths of a degree, for those that have to compare exactly.
+pub type Microdegrees = Int
+
+pub const microdegrees_per_degree = 1_000_000
+
+pub fn microdegrees(degrees: F64) -> Microdegrees {
+  (degrees * F64(microdegrees_per_degree)).round().to_int()
+    else panic("an angle's range is checked as it's read")
+}
+
+pub type RightAscension = F64 where 0.0 <= it <= 360.0, "must be from 0 to 360 degrees"
+pub type Declination = F64 where -90.0 <= it <= 90.0, "must be from -90 to 90 degrees"
+
 // Right ascension and declination, in degrees.
 pub data Position { ra: F64, dec: F64 }
 
@@ -19,6 +32,11 @@ pub fn Position.east(self) -> Vector {
 }
 
 pub fn Position.north(self) -> Vector { @direction().cross(@east()) }
+
+pub fn Position.degrees_from(self, other: Position) -> F64 {
+  (a, b) = (@direction(), other.direction())
+  a.cross(b).length().atan2(a.dot(b)).to_degrees()
+}
 
 // Whether the straight line between two directions is at most `chord` long. A chord is never longer
 // than its angle in radians, so passing an angle errs on the side of true.

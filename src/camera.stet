@@ -1,0 +1,160 @@
+// The camera's focal plane: rectangular sensors, some of them dead, with gaps between them.
+import csv
+import time
+import ./input { Invalid }
+import ./nights { Night }
+import ./sky { Microdegrees }
+
+// A place on the focal plane, measured from the optical axis.
+pub data Point { x: Microdegrees, y: Microdegrees }
+
+pub type Health = live | dead | dead_since(Night)
+
+// A sensor includes its low edges and not its high ones, so two that touch leave no crack.
+pub data Sensor { low: Point, high: Point, health: Health }
+
+fn Sensor.holds(self, point: Point) -> Bool {
+  @low.x <= point.x < @high.x and @low.y <= point.y < @high.y
+}
+
+fn Sensor.works_on(self, night: Night) -> Bool {
+  match @health {
+    :live => true
+    :dead => false
+    :dead_since(first_night) => night < first_night
+  }
+}
+
+// The farthest that the sensor gets from the optical axis along x, and along y.
+fn Sensor.extent(self) -> Point { Point { x: max(-@low.x, @high.x), y: max(-@low.y, @high.y) } }
+
+spec fn Sensor.is_within(self, limit: Int) -> Bool {
+  -limit <= @low.x and @high.x <= limit and -limit <= @low.y and @high.y <= limit
+}
+
+// To spare each lookup a search of every sensor, the focal plane is cut into square bins, and each
+// lists the sensors that touch it.
+const bins_across = 64
+
+pub type Camera {
+  pub readonly sensors: List<Sensor>,
+  bin_width: Microdegrees,
+  bins: List<List<Sensor>>,
+}
+  claim @bin_width > 0 and @bins.size == bins_across * bins_across
+  claim every sensor in @sensors { sensor.is_within(@bin_width * (bins_across / 2)) }
+  claim every listed in @bins {
+    every sensor in listed { @sensors.has(sensor) }
+  }
+  claim every bin, listed in @bins {
+    every sensor in @sensors {
+      if sensor.touches_bin(bin, @bin_width) { listed.has(sensor) }
+    }
+  }
+
+pub fn Camera.new(take sensors: List<Sensor>) -> Camera {
+  claim result.sensors == old sensors
+
+  var extent = 0
+  for sensor in sensors {
+    extent = max(extent, max(sensor.extent().x, sensor.extent().y))
+  }
+
+  bin_width = extent / (bins_across / 2) + 1
+  bins = List.filled_by(bins_across * bins_across, bin => {
+    sensors.filter(sensor => sensor.touches_bin(bin, bin_width))
+  })
+
+  Camera { sensors, bin_width, bins }
+}
+
+fn Sensor.touches_bin(self, bin: Int, width: Microdegrees) -> Bool {
+  x = (bin % bins_across - bins_across / 2) * width
+  y = (bin / bins_across - bins_across / 2) * width
+  @low.x < x + width and x < @high.x and @low.y < y + width and y < @high.y
+}
+
+// Whether light that fell on this point that night was recorded. A dead rectangle masks any live
+// one under it, which is how a layout describes a sensor that's only partly dead.
+pub fn Camera.records(self, point: Point, night: Night) -> Bool {
+  claim result
+    == (@sensors.any(sensor => sensor.holds(point))
+      and @sensors.all(sensor => sensor.works_on(night) or not sensor.holds(point)))
+
+  var is_on_sensor = false
+  near = @sensors_near(point)
+  for at, sensor in near {
+    invariant is_on_sensor == near[..at].any(seen => seen.holds(point))
+    invariant near[..at].all(seen => seen.works_on(night) or not seen.holds(point))
+
+    if not sensor.holds(point) { continue }
+    if not sensor.works_on(night) { return false }
+    is_on_sensor = true
+  }
+
+  is_on_sensor
+}
+
+fn Camera.sensors_near(self, point: Point) -> [Sensor] {
+  claim every sensor in result { @sensors.has(sensor) }
+  claim every sensor in @sensors {
+    if sensor.holds(point) { result.has(sensor) }
+  }
+
+  column = point.x.floor_div(@bin_width) + bins_across / 2
+  row = point.y.floor_div(@bin_width) + bins_across / 2
+  if not (0 <= column < bins_across and 0 <= row < bins_across) { return [] }
+
+  bin = row * bins_across + column
+  prove bin % bins_across == column and bin / bins_across == row
+  prove every sensor in @sensors {
+    if sensor.holds(point) { sensor.touches_bin(bin, @bin_width) }
+  }
+
+  @bins[bin]
+}
+
+// The camera sees nothing that's further than this from where it points, in radians.
+pub fn Camera.field_radius(self) -> F64 {
+  var radius = 0.0
+  for sensor in @sensors {
+    radius = max(radius, F64(sensor.extent().x).hypot(F64(sensor.extent().y)))
+  }
+
+  (radius / F64(sky.microdegrees_per_degree)).to_radians().atan()
+}
+
+type Offset = F64 where -90.0 <= it <= 90.0, "must be from -90 to 90 degrees"
+type Side = F64 where 0.0 < it <= 180.0, "must be above 0 and at most 180 degrees"
+type Status = live | dead
+
+data Row { x: Offset, y: Offset, width: Side, height: Side, status: Status, dead_since: time.Date? }
+
+Row is csv.Csv
+
+fn Row.sensor(self) -> Sensor {
+  health: Health = match (@status, @dead_since) {
+    (:live, none) => :live
+    (:live, some(_)) => fail Invalid { message: "a live sensor can't have a dead_since date" }
+    (:dead, none) => :dead
+    (:dead, some(date)) => :dead_since(nights.starting_on(date))
+  }
+
+  Sensor {
+    low: point_at(@x - @width / 2.0, @y - @height / 2.0),
+    high: point_at(@x + @width / 2.0, @y + @height / 2.0),
+    health,
+  }
+}
+
+fn point_at(x_degrees: F64, y_degrees: F64) -> Point {
+  Point { x: sky.microdegrees(x_degrees), y: sky.microdegrees(y_degrees) }
+}
+
+// Reads a layout, which is CSV with a row for each sensor.
+pub fn parse(text: Str) -> Camera {
+  var sensors = List<Sensor>()
+  input.each_row<Row>(text, ["dead_since"], row => sensors.push(row.sensor()))
+  if sensors.is_empty() { fail Invalid { message: "the camera has no sensors" } }
+  Camera.new(sensors)
+}

@@ -1,0 +1,52 @@
+import ./helpers { refusal }
+
+const header = "name,x,y,width,height,status,dead_since\n"
+
+const layout = header + """
+  west,  -0.55, 0,   1,   1,   live,
+  east,   0.55, 0,   1,   1,   live,
+  corner, 0.8,  0.25, 0.5, 0.5, dead,
+  north,  0,    1.1, 1,   1,   dead,
+  south,  0,   -1.1, 1,   1,   dead, 1970-01-11
+  """
+
+test "only a working sensor records light" {
+  camera = parse(layout)
+  expect camera.records(point_at(-0.5, 0.0), 0)
+  expect not camera.records(point_at(0.0, 0.0), 0)  // The gap.
+  expect not camera.records(point_at(0.0, 1.1), 0)  // The dead sensor.
+  expect not camera.records(point_at(50.0, 0.0), 0)
+}
+
+test "a dead rectangle masks part of a live sensor" {
+  camera = parse(layout)
+  expect not camera.records(point_at(0.8, 0.25), 0)
+  expect camera.records(point_at(0.8, -0.25), 0)
+}
+
+test "a sensor that died keeps what it recorded before" {
+  camera = parse(layout)
+  expect camera.records(point_at(0.0, -1.1), 9)
+  expect not camera.records(point_at(0.0, -1.1), 10)
+}
+
+test "sensors that touch leave no crack" {
+  camera = parse(header + "a,0.1,0,0.2,1,live,\nb,0.3,0,0.2,1,live,")
+  expect camera.records(Point { x: each(199_999, 200_000, 200_001), y: 0 }, 0)
+}
+
+test "the field reaches the farthest corner" {
+  camera = parse(header + "a,-0.2,0.3,0.2,0.2,live,")
+  expect camera.field_radius().to_degrees().is_near(0.5, 1e-4)
+}
+
+test "a bad layout is refused, with the reason" {
+  (rows, message) = each(
+    ("", "the camera has no sensors"),
+    ("a,0,0,1,1,live,2026-01-01", "a live sensor can't have a dead_since date, on line 2"),
+    ("a,0,0,0,1,live,", "width: must be above 0 and at most 180 degrees, on line 2"),
+    ("a,nan,0,1,1,live,", "x: must be from -90 to 90 degrees, on line 2"),
+    ("a,0,0,1,1,broken,", "status: must be one of the allowed values (live, dead), on line 2"),
+  )
+  expect refusal(() => parse(header + rows)) == message
+}

@@ -1,0 +1,47 @@
+fn box(ra_from: F64, ra_to: F64, dec_from: F64, dec_to: F64) -> Region {
+  Region { name: "box", shapes: [:box(Box { ra_from, ra_to, dec_from, dec_to })] }
+}
+
+fn circle(ra: F64, dec: F64, radius: F64) -> Region {
+  Region { name: "circle", shapes: [:circle(Circle { ra, dec, radius })] }
+}
+
+test "a box may wrap through right ascension 0" {
+  region = box(350.0, 10.0, -5.0, 5.0)
+  expect [350.0, 359.9, 0.0, 9.9].all(ra => region.contains(Position { ra, dec: 0.0 }))
+  expect not [349.9, 10.0, 180.0].any(ra => region.contains(Position { ra, dec: 0.0 }))
+}
+
+test "a point on an edge belongs to just one of the boxes that meet there" {
+  quarters = [
+    box(0.0, 10.0, 0.0, 5.0),
+    box(0.0, 10.0, -5.0, 0.0),
+    box(350.0, 360.0, 0.0, 5.0),
+    box(350.0, 0.0, -5.0, 0.0),
+  ]
+  expect quarters.count(region => region.contains(Position { ra: 0.0, dec: 0.0 })) == 1
+}
+
+test "a circle reaches over the pole" {
+  region = circle(0.0, 89.0, 2.0)
+  expect region.contains(Position { ra: 180.0, dec: 89.1 })
+  expect not region.contains(Position { ra: 180.0, dec: 88.9 })
+}
+
+test "a distant region isn't near" {
+  expect not box(350.0, 10.0, -5.0, 5.0).may_be_near(Position { ra: 20.0, dec: 0.0 }, 5.0)
+  expect not circle(0.0, 90.0, 2.0).may_be_near(Position { ra: 20.0, dec: 80.0 }, 5.0)
+}
+
+test "a region is as near as any point that it contains" (ra: u16, dec: u8) {
+  position = Position { ra: F64(ra % 360), dec: F64(dec % 181) - 90.0 }
+  for (region, inside) in [
+    (box(350.0, 10.0, -5.0, 5.0), Position { ra: 350.0, dec: 4.0 }),
+    (box(20.0, 30.0, 80.0, 90.0), Position { ra: 29.9, dec: 89.9 }),
+    (box(5.0, 300.0, -70.0, -60.0), Position { ra: 5.0, dec: -70.0 }),
+    (circle(0.0, -89.0, 2.0), Position { ra: 180.0, dec: -89.1 }),
+  ] {
+    expect region.contains(inside)
+    expect region.may_be_near(position, position.degrees_from(inside) + 1e-9)
+  }
+}
