@@ -1,0 +1,55 @@
+// Chooses the one depth that counts among an exposure's reprocessed copies.
+import ./depth { Millimag }
+
+pub data Quality { depth: Millimag, seeing: F64? }
+
+// One copy of an exposure: what a version of the pipeline made of it.
+pub type Processing = accepted(version: Int, quality: Quality) | rejected(version: Int)
+
+// How good a copy has to be for the survey to use it.
+pub data Cuts { max_seeing: F64? = none, min_depth: Millimag? = none }
+
+// A copy whose seeing is unknown doesn't pass a cut on seeing.
+fn Cuts.pass(self, quality: Quality) -> Bool {
+  if @min_depth is some(least) and quality.depth < least { return false }
+  limit = @max_seeing else return true
+  quality.seeing is some(seeing) and seeing <= limit
+}
+
+// A rejection withdraws the copies of its own version and of earlier ones.
+fn is_withdrawn(version: Int, copies: [Processing]) -> Bool {
+  copies.any(other => other is :rejected(rejected_in) and rejected_in >= version)
+}
+
+// The depth that this copy offers, or none if it can't be used.
+fn Processing.usable_depth(self, copies: [Processing], cuts: Cuts) -> Millimag? {
+  :accepted(version, quality) = self else return none
+  if cuts.pass(quality) and not is_withdrawn(version, copies) { quality.depth } else { none }
+}
+
+// The depth of the deepest usable copy. Taking the newest would let an accepted copy reduce depth.
+pub fn counted_depth(copies: [Processing], cuts: Cuts) -> Millimag? {
+  claim if result is not none { copies.any(one => one.usable_depth(copies, cuts) == result) }
+  claim every one in copies {
+    if one.usable_depth(copies, cuts) is some(offered) { result is some(best) and offered <= best }
+  }
+
+  copies.filter_map(one => one.usable_depth(copies, cuts)).max()
+}
+
+pub proof fn an_accepted_copy_never_reduces_depth(
+  before: [Processing],
+  added: Processing,
+  after: [Processing],
+  cuts: Cuts,
+) {
+  require added is :accepted(_, _), after == before + [added]
+  claim if counted_depth(before, cuts) is some(had) {
+    counted_depth(after, cuts) is some(has) and has >= had
+  }
+}
+
+pub proof fn repeats_and_order_change_nothing(a: [Processing], b: [Processing], cuts: Cuts) {
+  require every one in a { b.has(one) }, every one in b { a.has(one) }
+  claim counted_depth(a, cuts) == counted_depth(b, cuts)
+}
