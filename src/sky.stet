@@ -14,6 +14,8 @@ pub fn microdegrees(degrees: F64) -> Microdegrees {
     else panic("an angle's range is checked as it's read")
 }
 
+pub fn degrees(angle: Microdegrees) -> F64 { F64(angle) / F64(microdegrees_per_degree) }
+
 pub type RightAscension = F64 where 0.0 <= it <= 360.0, "must be from 0 to 360 degrees"
 pub type Declination = F64 where -90.0 <= it <= 90.0, "must be from -90 to 90 degrees"
 

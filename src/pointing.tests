@@ -1,0 +1,32 @@
+// The tangent of one degree, in microdegrees.
+const one_degree = 1_000_101
+
+fn lands_at(pointing: Pointing, ra: F64, dec: F64, x: Int, y: Int) -> Bool {
+  point = pointing.axes().project(Position { ra, dec }.direction()) else return false
+  (point.x - x).abs() <= 1 and (point.y - y).abs() <= 1
+}
+
+test "with no rotation, x is east and y is north" {
+  pointing = Pointing.from_degrees(40.0, 0.0, 0.0)
+  expect lands_at(pointing, 41.0, 0.0, one_degree, 0)
+  expect lands_at(pointing, 40.0, 1.0, 0, one_degree)
+}
+
+test "a rotation of 90 turns y to the east" {
+  pointing = Pointing.from_degrees(40.0, 0.0, 90.0)
+  expect lands_at(pointing, 41.0, 0.0, 0, one_degree)
+  expect lands_at(pointing, 40.0, 1.0, -one_degree, 0)
+}
+
+test "the field carries on through right ascension 0 and over a pole" {
+  expect lands_at(Pointing.from_degrees(359.5, 0.0, 0.0), 0.5, 0.0, one_degree, 0)
+  expect lands_at(Pointing.from_degrees(10.0, 89.5, 0.0), 190.0, 89.5, 0, one_degree)
+  expect lands_at(Pointing.from_degrees(10.0, -90.0, 0.0), 10.0, -89.0, 0, one_degree)
+}
+
+test "the opposite side of the sky isn't seen" {
+  axes = Pointing.from_degrees(40.0, 30.0, 0.0).axes()
+  expect axes.project(Position { ra: 220.0, dec: -30.0 }.direction()) is none
+}
+
+expect Pointing.from_degrees(360.0, 5.0, -90.0) == Pointing.from_degrees(0.0, 5.0, 270.0)
