@@ -1,13 +1,16 @@
 // Chooses the one depth that counts among an exposure's reprocessed copies.
 import ./depth { Millimag }
 
-pub data Quality { depth: Millimag, seeing: F64? }
+// The width of a star's image, in arcseconds.
+pub type Seeing = F64 where 0.0 < it and it.is_finite(), "must be above 0 arcseconds"
+
+pub data Quality { depth: Millimag, seeing: Seeing? }
 
 // One copy of an exposure: what a version of the pipeline made of it.
 pub type Processing = accepted(version: Int, quality: Quality) | rejected(version: Int)
 
 // How good a copy has to be for the survey to use it.
-pub data Cuts { max_seeing: F64? = none, min_depth: Millimag? = none }
+pub data Cuts { max_seeing: Seeing? = none, min_depth: Millimag? = none }
 
 // A copy whose seeing is unknown doesn't pass a cut on seeing.
 fn Cuts.pass(self, quality: Quality) -> Bool {

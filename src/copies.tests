@@ -1,4 +1,4 @@
-fn accepted(version: Int, millimags: Millimag, seeing: F64? = none) -> Processing {
+fn accepted(version: Int, millimags: Millimag, seeing: Seeing? = none) -> Processing {
   :accepted(version, Quality { depth: millimags, seeing })
 }
 

@@ -1,6 +1,7 @@
 // What the survey has promised: which sky, how deep, on how many nights, and in which seasons.
 import json { Json }
 import time
+import ./copies { Seeing }
 import ./depth { Magnitude }
 import ./grid
 import ./input { Invalid }
@@ -9,9 +10,6 @@ import ./regions { Region }
 
 pub type Resolution = grid.Nside where (it & (it - 1)) == 0, "must be a power of two"
 pub type NightCount = Int where it >= 1
-
-// The width of a star's image, in arcseconds.
-pub type Seeing = F64 where 0.0 < it and it.is_finite(), "must be above 0 arcseconds"
 
 // What every cell needs in one filter, and how good an exposure has to be to count toward it.
 pub data Filter {

@@ -1,0 +1,87 @@
+// The exposure logs, with the rows that are copies of one exposure gathered together.
+import csv
+import time
+import ./copies { Processing, Quality, Seeing }
+import ./depth { Magnitude }
+import ./input { Invalid }
+import ./pointing { Pointing }
+import ./sky
+
+// What the telescope did, which reprocessing can't change.
+pub data Observation { time: Moment, filter: Text, pointing: Pointing }
+
+pub data Exposure { observation: Observation, copies: List<Processing> }
+
+pub type Exposures { pub readonly by_id: Map<Text, Exposure> }
+
+pub fn Exposures.new() -> Exposures { Exposures { by_id: Map() } }
+
+pub fn Exposures.add(edit self, id: Str, observation: Observation, processing: Processing) {
+  // A copy joins its exposure, can't move it, and leaves every other exposure alone.
+  claim fails == ((old @by_id).get(id) is some(had) and had.observation != observation)
+  claim if succeeds {
+    @by_id.get(id) is some(now)
+      and now.observation == observation
+      and now.copies == ((old @by_id).get(id)?.copies else []) + [processing]
+  }
+
+  claim every other: Text {
+    other == id or identical(@by_id.get(other), (old @by_id).get(other))
+  }
+
+  edit exposure = @by_id.get_or_insert(id, Exposure { observation, copies: [] })
+  if exposure.observation != observation {
+    fail Invalid { message: "copies of exposure {id} differ in time, filter, pointing or rotation" }
+  }
+
+  exposure.copies.push(processing)
+}
+
+// Adds the rows of one log, which is CSV.
+pub fn Exposures.add_log(edit self, text: Str) {
+  input.each_row<Row>(text, ["version", "seeing"], row => {
+    @add(row.id, row.observation(), row.processing())
+  })
+}
+
+type Label = Text where not it.is_empty(), "can't be blank"
+type Rotation = F64 where -360.0 <= it <= 360.0, "must be from -360 to 360 degrees"
+type Status = accepted | rejected
+
+data Row {
+  id: Label,
+  version: Int = 1,
+  time: time.Timestamp,
+  ra: sky.RightAscension,
+  dec: sky.Declination,
+  rotation: Rotation,
+  filter: Label,
+  status: Status,
+  depth: F64?,
+  seeing: F64?,
+}
+
+Row is csv.Csv
+
+fn Row.observation(self) -> Observation {
+  Observation {
+    time: @time.moment(),
+    filter: @filter,
+    pointing: Pointing.from_degrees(@ra, @dec, @rotation),
+  }
+}
+
+fn Row.processing(self) -> Processing {
+  // Failed processing often leaves nonsense for the depth and the seeing, which nothing will use.
+  if @status is :rejected { return :rejected(@version) }
+
+  magnitude = @depth else fail Invalid { message: "an accepted exposure needs a depth" }
+  checked = Magnitude.of(magnitude)
+    else fail Invalid { message: "depth: must be a magnitude from 5 to 35" }
+  seeing = if @seeing is some(given) { Seeing.of(given) } else { none }
+  if @seeing is not none and seeing is none {
+    fail Invalid { message: "seeing: must be above 0 arcseconds" }
+  }
+
+  :accepted(@version, Quality { depth: depth.millimag(checked), seeing })
+}

@@ -1,0 +1,53 @@
+import tasks
+import ./helpers { refusal }
+
+const header = "id,version,time,ra,dec,rotation,filter,status,depth,seeing\n"
+const first = "e1,1,2026-03-02T03:00:00Z,360,-30,-90,g,accepted,23.5,0.9\n"
+
+fn read(logs: [Text]) -> Exposures {
+  var exposures = Exposures.new()
+  for log in logs { exposures.add_log(log) }
+  exposures
+}
+
+test "copies in different logs are one exposure, however they spell its time and angles" {
+  again = "e1,2,2026-03-01T23:00:00-04:00,0,-30.0,270,g,rejected,-99,nan\n"
+  exposures = read([header + first, header + again])
+  expect exposures.by_id.size == 1
+  expect exposures.by_id["e1"].copies
+    == [:accepted(1, Quality { depth: 23_500, seeing: 0.9 }), :rejected(2)]
+}
+
+test "the version and the seeing may be left out, and other columns are ignored" {
+  log = "id,time,ra,dec,rotation,filter,status,depth,airmass\n"
+    + "e1,2026-03-02T03:00:00Z,1,2,3,g,accepted,23,1.2\n"
+  expect read([log]).by_id["e1"].copies == [:accepted(1, Quality { depth: 23_000, seeing: none })]
+}
+
+test "a copy can't change what the telescope did" {
+  (was, now) = each(("T03", "T04"), ("360", "359"), ("-30", "-31"), ("-90", "90"), (",g,", ",r,"))
+  expect refusal(() => read([header + first + first.replace(was, now)]))
+    == "copies of exposure e1 differ in time, filter, pointing or rotation, on line 3"
+}
+
+test "a bad row is refused, with the reason" {
+  (good, bad, message) = each(
+    ("e1", "", "id: can't be blank"),
+    ("360", "361", "ra: must be from 0 to 360 degrees"),
+    ("-30", "-91", "dec: must be from -90 to 90 degrees"),
+    ("-90", "inf", "rotation: must be from -360 to 360 degrees"),
+    ("23.5", "", "an accepted exposure needs a depth"),
+    ("23.5", "99", "depth: must be a magnitude from 5 to 35"),
+    ("0.9", "-1", "seeing: must be above 0 arcseconds"),
+  )
+  expect refusal(() => read([header + first.replace(good, bad)])) == "{message}, on line 2"
+}
+
+test "a damaged log is read or refused, without a crash" (position: u16, new_byte: u8?) {
+  var log = (header + first).into_bytes()
+  index = Int(position) % log.size
+  if new_byte is some(byte) { log[index] = byte } else { log.truncate(index) }
+  _ = tasks.isolated(limits: tasks.Limits { cpu: :total(1s) }, () => refusal(() => read([
+    log.utf8_lossy(),
+  ])))
+}
