@@ -1,0 +1,112 @@
+// Stacks the exposures that saw a point of sky, and decides whether it's finished.
+import ./camera { Camera }
+import ./depth { Weight }
+import ./nights { Night }
+import ./pointing { Axes }
+import ./sky { Vector }
+
+// An exposure that counts.
+pub data Frame { axes: Axes, night: Night, weight: Weight }
+
+fn Frame.saw(self, direction: Vector, camera: Camera) -> Bool {
+  @axes.project(direction) is some(point) and camera.records(point, @night)
+}
+
+pub data Goal { weight: Weight, nights: Int }
+
+// One required filter: its goal, and its frames.
+pub type Band { pub readonly goal: Goal, pub readonly frames: List<Frame> }
+  // The frames are in order of night.
+  claim every later in 0..@frames.size {
+    every earlier in 0..later { @frames[earlier].night <= @frames[later].night }
+  }
+
+pub fn Band.new(goal: Goal, take frames: List<Frame>) -> Band {
+  claim result.goal == goal and is_permutation(result.frames, old frames)
+
+  frames.sort_by(frame => frame.night)
+  Band { goal, frames }
+}
+
+// What one point has in one filter.
+pub data Stack {
+  weight: i128 = 0,
+  nights: Int = 0,
+  met_on: Night? = none,  // The night on which it reached the goal.
+}
+
+spec fn total_weight(frames: [Frame], direction: Vector, camera: Camera) -> Int {
+  frames.sum(frame => if frame.saw(direction, camera) { frame.weight } else { 0 })
+}
+
+// Counts the frames that saw the point on a night when no frame before them in the list did.
+spec fn separate_nights(frames: [Frame], direction: Vector, camera: Camera) -> Int {
+  last = frames.last() else return 0
+  others = frames[..frames.size - 1]
+  is_repeat = any other in others { other.night == last.night and other.saw(direction, camera) }
+  separate_nights(others, direction, camera) + Int(last.saw(direction, camera) and not is_repeat)
+}
+
+pub fn Band.stack_at(self, direction: Vector, camera: Camera) -> Stack {
+  claim result.weight == total_weight(@frames, direction, camera)
+  claim result.nights == separate_nights(@frames, direction, camera)
+  claim (result.met_on is not none)
+    == (result.weight >= @goal.weight and result.nights >= @goal.nights)
+
+  var stack = Stack {}
+  var latest_night: Night? = none
+  for at, frame in @frames {
+    invariant stack.weight == total_weight(@frames[..at], direction, camera)
+    invariant stack.nights == separate_nights(@frames[..at], direction, camera)
+    invariant (stack.met_on is not none)
+      == (stack.weight >= @goal.weight and stack.nights >= @goal.nights)
+    invariant every done in @frames[..at] {
+      if done.saw(direction, camera) { latest_night is some(latest) and done.night <= latest }
+    }
+
+    invariant if latest_night is some(latest) {
+      any done in @frames[..at] { done.night == latest and done.saw(direction, camera) }
+    }
+
+    if not frame.saw(direction, camera) { continue }
+    stack.weight += frame.weight
+    if latest_night != frame.night { stack.nights += 1 }
+    latest_night = frame.night
+    if stack.met_on is none and stack.weight >= @goal.weight and stack.nights >= @goal.nights {
+      stack.met_on = frame.night
+    }
+  }
+
+  stack
+}
+
+// The night on which the last of a cell's filters reached its goal, or none if one hasn't yet.
+pub fn finished_on(stacks: [Stack]) -> Night? {
+  require not stacks.is_empty()
+  claim (result is not none) == stacks.all(stack => stack.met_on is not none)
+  claim if result is some(night) {
+    stacks.any(stack => stack.met_on == night)
+      and stacks.all(stack => stack.met_on is some(met) and met <= night)
+  }
+
+  var latest = try stacks[0].met_on
+  for stack in stacks { latest = max(latest, try stack.met_on) }
+  latest
+}
+
+// Wherever the new frame falls in the order, and wherever on the sky the point is.
+pub proof fn another_frame_never_reduces_depth(
+  before: Band,
+  after: Band,
+  added_at: Size,
+  direction: Vector,
+  camera: Camera,
+) {
+  require added_at < after.frames.size, identical(before.frames[..], after.frames.without(added_at))
+  claim after.stack_at(direction, camera).weight >= before.stack_at(direction, camera).weight
+}
+
+pub proof fn unseen_sky_is_never_finished(band: Band, direction: Vector, camera: Camera) {
+  require every frame in band.frames { not frame.saw(direction, camera) }
+  claim band.stack_at(direction, camera).met_on is none
+}

@@ -1,0 +1,38 @@
+import ./pointing { Pointing }
+
+fn square_camera() -> Camera { camera.parse("x,y,width,height,status\n0,0,2,2,live") }
+
+fn frame(night: Night, weight: Weight, ra: F64 = 0.0) -> Frame {
+  Frame { axes: Pointing.from_degrees(ra, 0.0, 0.0).axes(), night, weight }
+}
+
+// The stack at the origin, for a goal of weight 10 on two nights.
+fn stack_of(take frames: List<Frame>) -> Stack {
+  origin = sky.Position { ra: 0.0, dec: 0.0 }.direction()
+  Band.new(Goal { weight: 10, nights: 2 }, frames).stack_at(origin, square_camera())
+}
+
+expect stack_of([]) == Stack {}
+
+test "depth from a single night isn't enough" {
+  expect stack_of([frame(7, 50), frame(7, 50)]) == Stack { weight: 100, nights: 1 }
+}
+
+test "nights without the depth aren't enough" {
+  expect stack_of([frame(7, 4), frame(8, 5)]) == Stack { weight: 9, nights: 2 }
+}
+
+test "the goal is met on the first night that has both, whatever the frames' order" {
+  expect stack_of([frame(9, 1), frame(7, 2), frame(8, 5), frame(7, 3)])
+    == Stack { weight: 11, nights: 3, met_on: 8 }
+}
+
+test "a frame that missed the point gives it neither depth nor a night" {
+  expect stack_of([frame(7, 10, ra: 359.5), frame(8, 10, ra: 358.5)])
+    == Stack { weight: 10, nights: 1 }
+}
+
+test "a cell is finished when its last filter is" {
+  expect finished_on([Stack { met_on: 9 }, Stack { met_on: 4 }]) == 9
+  expect finished_on([Stack { met_on: 9 }, Stack {}]) is none
+}
