@@ -1,0 +1,84 @@
+// Decides which exposures count toward the plan, and makes one frame of each.
+import ./copies { Cuts }
+import ./depth
+import ./exposures { Exposure, Exposures }
+import ./input { Invalid }
+import ./nights
+import ./plan { Filter, Plan }
+import ./stacking { Band, Frame, Goal }
+
+// What became of the logs' rows.
+pub data Counts {
+  counted_by_season: List<Int>,
+  extra_copies: Int = 0,
+  unusable: Int = 0,  // Exposures that were rejected, or failed the cuts.
+  in_other_filters: Map<Text, Int> = Map(),
+}
+
+// There's a band for each of the plan's filters, in the same order.
+pub data Selection { bands: List<Band>, counts: Counts }
+
+type Verdict = counted(filter: Int, Frame) | unusable | other_filter
+
+fn cuts_of(filter: Filter) -> Cuts {
+  Cuts { max_seeing: filter.max_seeing, min_depth: filter.min_exposure_depth.map(depth.millimag) }
+}
+
+fn goal_of(filter: Filter) -> Goal {
+  Goal { weight: depth.weight_of(depth.millimag(filter.depth)), nights: filter.nights }
+}
+
+fn judge(exposure: Exposure, plan: Plan) -> Verdict {
+  observation = exposure.observation
+  filter = plan.filters.find_where(required => required.name == observation.filter)
+    else return :other_filter
+  reached =
+    copies.counted_depth(exposure.copies, cuts_of(plan.filters[filter])) else return :unusable
+
+  :counted(filter, Frame {
+    axes: observation.pointing.axes(),
+    night: nights.night_of(observation.time, plan.longitude),
+    weight: depth.weight_of(reached),
+  })
+}
+
+pub fn select(exposures: Exposures, plan: Plan) -> Selection {
+  // Each id gives one frame or is set aside, however many copies it has.
+  claim if succeeds {
+    result.bands.sum(band => band.frames.size)
+        + result.counts.unusable
+        + result.counts.in_other_filters.values().sum()
+      == exposures.by_id.size
+  }
+
+  var frames = List.filled(plan.filters.size, List<Frame>())
+  var counts = Counts { counted_by_season: List.filled(plan.seasons.size, 0) }
+  for id, exposure in exposures.by_id {
+    counts.extra_copies += exposure.copies.size - 1
+    match judge(exposure, plan) {
+      :other_filter => counts.in_other_filters.increment(exposure.observation.filter)
+      :unusable => counts.unusable += 1
+      :counted(filter, frame) => {
+        season = plan.season_of(frame.night)
+          else fail Invalid { message: "exposure {id} was taken before the first season" }
+        counts.counted_by_season[season] += 1
+        frames[filter].push(frame)
+      }
+    }
+  }
+
+  Selection { bands: bands_of(plan.filters, frames), counts }
+}
+
+fn bands_of(filters: [Filter], frames: [List<Frame>]) -> List<Band> {
+  claim result.sum(band => band.frames.size) == frames.sum(listed => listed.size)
+
+  var bands = List<Band>()
+  for at, in_filter in frames {
+    invariant bands.sum(band => band.frames.size) == frames[..at].sum(listed => listed.size)
+
+    bands.push(Band.new(goal_of(filters[at]), in_filter))
+  }
+
+  bands
+}
