@@ -28,6 +28,12 @@ pub fn Band.new(goal: Goal, take frames: List<Frame>) -> Band {
   Band { goal, frames }
 }
 
+// Keeps just the frames that point within `chord` of a direction.
+pub fn Band.near(self, direction: Vector, chord: F64) -> Band {
+  frames = @frames.filter(frame => sky.are_within(frame.axes.optical, direction, chord))
+  Band { goal: @goal, frames }
+}
+
 // What one point has in one filter.
 pub data Stack {
   weight: i128 = 0,
@@ -45,6 +51,11 @@ spec fn separate_nights(frames: [Frame], direction: Vector, camera: Camera) -> I
   others = frames[..frames.size - 1]
   is_repeat = any other in others { other.night == last.night and other.saw(direction, camera) }
   separate_nights(others, direction, camera) + Int(last.saw(direction, camera) and not is_repeat)
+}
+
+pub spec fn Band.is_met_at(self, direction: Vector, camera: Camera) -> Bool {
+  total_weight(@frames, direction, camera) >= @goal.weight
+    and separate_nights(@frames, direction, camera) >= @goal.nights
 }
 
 pub fn Band.stack_at(self, direction: Vector, camera: Camera) -> Stack {
