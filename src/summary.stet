@@ -1,0 +1,141 @@
+// Everything that the report says. Areas are counts of cells, so they add up exactly.
+import json { Json }
+import ./camera { Camera }
+import ./coverage
+import ./exposures { Exposures }
+import ./grid
+import ./input { Invalid }
+import ./plan { Plan }
+import ./selection
+import ./tally { Lack, Tally }
+
+pub data Summary {
+  survey: Text,
+  nside: Int,
+  cell_area: F64,  // In square degrees.
+  promised: Int,
+  finished: Int,
+  exposures: ExposureCounts,
+  filters: List<FilterProgress>,
+  seasons: List<SeasonProgress>,
+  regions: List<RegionProgress>,  // Those with the most left to do come first.
+}
+
+pub Summary is Json
+
+pub data ExposureCounts {
+  counted: Int,
+  unusable: Int,
+  in_other_filters: Map<Text, Int>,
+  extra_copies: Int,
+}
+
+pub data FilterProgress { name: Text, depth: F64, nights: Int, met: Int }
+
+pub data SeasonProgress { name: Text, exposures: Int, newly_finished: Int, finished: Int }
+
+pub data RegionProgress { name: Text, promised: Int, unfinished: Size, lacks: List<FilterLack> }
+
+pub data FilterLack {
+  filter: Text,
+  short: Int,
+  unobserved: Int,
+  too_shallow: Int,
+  mean_shortfall: F64,  // In magnitudes, as is the worst.
+  worst_shortfall: F64,
+  too_few_nights: Int,
+  most_nights_missing: Int,
+}
+
+pub fn summarize(plan: Plan, camera: Camera, exposures: Exposures) -> Summary {
+  selected = selection.select(exposures, plan)
+  found = coverage.measure(plan, camera, selected.bands)
+
+  var regions = List<RegionProgress>()
+  for at, region in plan.regions {
+    // With nothing to fall short, such a region would be called finished.
+    counted = found.by_region.get(at)
+      else fail Invalid { message: "region {region.name} holds no cell at nside {plan.nside}" }
+    regions.push(region_progress(region.name, counted, plan))
+  }
+
+  Summary {
+    survey: plan.name,
+    nside: plan.nside,
+    cell_area: grid.cell_area(plan.nside),
+    promised: found.whole.cells,
+    finished: found.whole.finished(),
+    exposures: exposure_counts(selected.counts),
+    filters: filter_progress(plan, found.whole),
+    seasons: season_progress(plan, found.whole, selected.counts),
+    regions: ranked(regions),
+  }
+}
+
+fn exposure_counts(counts: selection.Counts) -> ExposureCounts {
+  other_filters = counts.in_other_filters.keys().sorted()
+  ExposureCounts {
+    counted: counts.counted_by_season.sum(),
+    unusable: counts.unusable,
+    in_other_filters: Map.of(other_filters, name => (name, counts.in_other_filters[name])),
+    extra_copies: counts.extra_copies,
+  }
+}
+
+fn filter_progress(plan: Plan, whole: Tally) -> List<FilterProgress> {
+  List.filled_by(plan.filters.size, at => {
+    filter = plan.filters[at]
+    met = whole.cells - whole.lacks[at].short
+    FilterProgress { name: filter.name, depth: filter.depth, nights: filter.nights, met }
+  })
+}
+
+fn season_progress(plan: Plan, whole: Tally, counts: selection.Counts) -> List<SeasonProgress> {
+  claim result.sum(season => season.newly_finished) == whole.cells - whole.unfinished
+
+  var seasons = List<SeasonProgress>(), finished = 0
+  for at, newly_finished in whole.finished_by_season {
+    invariant seasons.sum(season => season.newly_finished) == whole.finished_by_season[..at].sum()
+
+    finished += newly_finished
+    seasons.push(SeasonProgress {
+      name: plan.seasons[at].name,
+      exposures: counts.counted_by_season[at],
+      newly_finished,
+      finished,
+    })
+  }
+
+  seasons
+}
+
+fn region_progress(name: Str, counted: Tally, plan: Plan) -> RegionProgress {
+  var lacks = List<FilterLack>()
+  for at, lack in counted.lacks {
+    if lack.short > 0 { lacks.push(filter_lack(plan.filters[at].name, lack)) }
+  }
+
+  RegionProgress { name, promised: counted.cells, unfinished: counted.unfinished, lacks }
+}
+
+fn filter_lack(filter: Str, lack: Lack) -> FilterLack {
+  mean = if lack.too_shallow == 0 { 0.0 } else { F64(lack.total_shortfall) / F64(lack.too_shallow) }
+  FilterLack {
+    filter,
+    short: lack.short,
+    unobserved: lack.unobserved,
+    too_shallow: lack.too_shallow,
+    mean_shortfall: mean.round() / 1000.0,
+    worst_shortfall: F64(lack.worst_shortfall) / 1000.0,
+    too_few_nights: lack.too_few_nights,
+    most_nights_missing: lack.most_nights_missing,
+  }
+}
+
+// Regions that tie keep the plan's order.
+fn ranked(regions: [RegionProgress]) -> List<RegionProgress> {
+  claim is_permutation(result, regions)
+  claim every at in 1..result.size { result[at - 1].unfinished >= result[at].unfinished }
+
+  regions.sorted_by(region => -region.unfinished)
+}

@@ -1,0 +1,49 @@
+// At nside 1 there are twelve cells, and four of them are on the equator, 90 degrees apart.
+const equator = `
+  {"name": "Equator", "nside": 1, "longitude": 0,
+   "filters": [{"name": "g", "depth": 24, "nights": 2}, {"name": "r", "depth": 23, "nights": 1}],
+   "seasons": [{"name": "A", "starts": "2026-01-01"}, {"name": "B", "starts": "2026-07-01"}],
+   "regions": [
+     {"name": "One", "shapes": [{"type": "circle", "ra": 0, "dec": 0, "radius": 5}]},
+     {"name": "Two", "shapes": [{"type": "circle", "ra": 90, "dec": 0, "radius": 5},
+                                {"type": "circle", "ra": 180, "dec": 0, "radius": 5}]}]}
+  `
+
+fn summarize_rows(plan_text: Str, rows: Str) -> Summary {
+  var logged = Exposures.new()
+  logged.add_log("id,time,ra,dec,rotation,filter,status,depth\n{rows}")
+  summarize(plan.parse(plan_text), camera.parse("x,y,width,height,status\n0,0,1,1,live"), logged)
+}
+
+test "a survey that was worked out by hand" {
+  found = summarize_rows(equator, """
+    1,2026-02-01T23:00:00Z,0,0,0,g,accepted,23.7
+    2,2026-02-02T23:00:00Z,359.9,0,0,g,accepted,23.7
+    3,2026-08-01T23:00:00Z,0,0,0,r,accepted,23
+    4,2026-02-01T23:30:00Z,90,0,0,g,accepted,23
+    5,2026-02-02T00:30:00Z,90,0,0,g,accepted,23
+    """)
+  expect (found.promised, found.finished) == (3, 1)
+  expect found.filters.map(filter => filter.met) == [1, 1]
+  expect found.seasons.map(season => (season.exposures, season.finished)) == [(4, 0), (1, 1)]
+  expect found.regions.map(region => region.name) == ["Two", "One"]
+  expect found.regions[1].lacks.is_empty()
+  expect found.regions[0].lacks[0] == FilterLack {
+    filter: "g",
+    short: 2,
+    unobserved: 1,
+    too_shallow: 1,
+    mean_shortfall: 0.624,
+    worst_shortfall: 0.624,
+    too_few_nights: 1,
+    most_nights_missing: 1,
+  }
+}
+
+expect summarize_rows(equator, "").finished == 0
+
+test "a region that's too small for the grid is refused, and not called finished" {
+  expect summarize_rows(equator.replace(`"ra": 0`, `"ra": 20`), "") fails Invalid {
+    message: "region One holds no cell at nside 1",
+  }
+}
