@@ -43,6 +43,12 @@ test "a bad row is refused, with the reason" {
   expect refusal(() => read([header + first.replace(good, bad)])) == "{message}, on line 2"
 }
 
+test "a log may have no rows, but it needs its header" {
+  expect read([header]).by_id.is_empty()
+  expect refusal(() => read([""])) == "the file is empty"
+  expect refusal(() => read([first])) == "the header has no column named id"
+}
+
 test "a damaged log is read or refused, without a crash" (position: u16, new_byte: u8?) {
   var log = (header + first).into_bytes()
   index = Int(position) % log.size
