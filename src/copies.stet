@@ -37,6 +37,15 @@ pub fn counted_depth(copies: [Processing], cuts: Cuts) -> Millimag? {
     if one.usable_depth(copies, cuts) is some(offered) { result is some(best) and offered <= best }
   }
 
+  // Credit is never given for more than one copy reached, or for a copy that was later rejected.
+  claim if result is some(counted) {
+    any one in copies {
+      one is :accepted(version, quality) and quality.depth == counted and every other in copies {
+        if other is :rejected(rejected_in) { rejected_in < version }
+      }
+    }
+  }
+
   copies.filter_map(one => one.usable_depth(copies, cuts)).max()
 }
 
