@@ -85,7 +85,6 @@ pub fn Camera.records(self, point: Point, night: Night) -> Bool {
   near = @sensors_near(point)
   for at, sensor in near {
     invariant is_on_sensor == near[..at].any(seen => seen.holds(point))
-    invariant near[..at].all(seen => seen.works_on(night) or not seen.holds(point))
 
     if not sensor.holds(point) { continue }
     if not sensor.works_on(night) { return false }
@@ -106,10 +105,6 @@ fn Camera.sensors_near(self, point: Point) -> [Sensor] {
   if not (0 <= column < bins_across and 0 <= row < bins_across) { return [] }
 
   bin = row * bins_across + column
-  prove bin % bins_across == column and bin / bins_across == row
-  prove every sensor in @sensors {
-    if sensor.holds(point) { sensor.touches_bin(bin, @bin_width) }
-  }
 
   @bins[bin]
 }

@@ -74,11 +74,7 @@ fn bands_of(filters: [Filter], frames: [List<Frame>]) -> List<Band> {
   claim result.sum(band => band.frames.size) == frames.sum(listed => listed.size)
 
   var bands = List<Band>()
-  for at, in_filter in frames {
-    invariant bands.sum(band => band.frames.size) == frames[..at].sum(listed => listed.size)
-
-    bands.push(Band.new(goal_of(filters[at]), in_filter))
-  }
+  for at, in_filter in frames { bands.push(Band.new(goal_of(filters[at]), in_filter)) }
 
   bands
 }

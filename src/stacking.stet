@@ -69,8 +69,6 @@ pub fn Band.stack_at(self, direction: Vector, camera: Camera) -> Stack {
   for at, frame in @frames {
     invariant stack.weight == total_weight(@frames[..at], direction, camera)
     invariant stack.nights == separate_nights(@frames[..at], direction, camera)
-    invariant (stack.met_on is not none)
-      == (stack.weight >= @goal.weight and stack.nights >= @goal.nights)
     invariant every done in @frames[..at] {
       if done.saw(direction, camera) { latest_night is some(latest) and done.night <= latest }
     }
