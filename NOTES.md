@@ -19,3 +19,19 @@
 5. Every promised cell is counted once, as finished or unfinished, and the seasons add up to the
    finished area.
 6. The order of the exposures doesn't change the report.
+
+## Other rules that a user would notice
+- Depths are rounded to 0.001 magnitude as they're read, and pointings, rotations and sensors' edges
+  to 0.000001 degree. A stack that's exactly as deep as required meets the requirement.
+- A depth outside 5 to 35 is refused, since it's a placeholder such as 0 or 99. In a rejected row,
+  the depth and the seeing may be any number, or blank.
+- A copy that fails the survey's cuts is left out, but withdraws no other copy. One with no seeing
+  fails a cut on seeing.
+- Rows with different ids are different exposures, even if they have the same time and pointing.
+- A copy is credited to the night when the exposure was taken, so reprocessing can change a past
+  season's figures.
+- An exposure that would count, but was taken before the first season, is refused.
+- A region that holds no cell's center is refused, since it would otherwise look finished.
+- A box includes its western and southern edges, and not the other two.
+- Regions with the same area left are ranked in the survey file's order.
+- Percentages are rounded down, and a shortfall in depth is never shown as less than 0.001.
