@@ -37,3 +37,17 @@ test "an exposure finishes the area of its live sensors, wherever it points" {
   found = measure_one(1024, [around], sensors, Pointing.from_degrees(ra, dec, 25.0))
   expect (F64(found.whole.finished()) * grid.cell_area(1024)).is_near(2.0, 0.03)
 }
+
+// Whether the program counts the ring of cells at `dec` in the box above it, and in the one below.
+fn boxes_with_ring(nside: Int, dec: F64) -> (Bool, Bool) {
+  boxes = [(dec, dec + 0.001), (dec - 0.001, dec)].map(((from, to)) => """
+    \{"type": "box", "ra_from": 0, "ra_to": 360, "dec_from": {from}, "dec_to": {to}}
+    """)
+  found =
+    measure_one(nside, [boxes[0], boxes[1]], "0,0,1,1,live", Pointing.from_degrees(0.0, 0.0, 0.0))
+  (found.by_region.has(0), found.by_region.has(1))
+}
+
+test "a ring of cells on a box's edge belongs to the box that's north of it" {
+  expect boxes_with_ring(each(4, 64), each(-30.0, 0.0, 30.0)) == (true, false)
+}

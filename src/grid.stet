@@ -57,6 +57,10 @@ fn ring_latitude(from_pole: Int, nside: Nside) -> F64 {
   if from_pole < nside {
     // This is asin(1 - distance² / 3), in a form that keeps its precision beside the pole.
     90.0 - 2.0 * (distance / F64(6).sqrt()).asin().to_degrees()
+  } else if 4 * from_pole == 5 * nside {
+    // asin(1/2) comes out a little over 30, which would put this ring on the wrong side of a box's
+    // edge at -30. Apart from the equator, no other ring is at a round number of degrees.
+    30.0
   } else {
     ((2.0 - distance) * 2.0 / 3.0).asin().to_degrees()
   }
