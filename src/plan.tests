@@ -34,6 +34,11 @@ test "a bad plan is refused, with the reason" {
       "10",
       `"regions[0].shapes[0]": has no width (write 0 and 360 to go all the way around)`,
     ),
+    (
+      `"ra_from": 350, "ra_to": 10`,
+      `"ra_from": 360, "ra_to": 0`,
+      `"regions[0].shapes[0]": has no width (write 0 and 360 to go all the way around)`,
+    ),
     ("-5", "5", `"regions[0].shapes[0]": must have dec_from below dec_to`),
     (filter, "", "the plan has no filters"),
     (`"B"`, `"A"`, "two seasons are named A"),

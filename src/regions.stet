@@ -10,7 +10,8 @@ pub data Box {
   dec_from: Declination,
   dec_to: Declination,
 }
-  where ra_from != ra_to, "has no width (write 0 and 360 to go all the way around)",
+  where ra_from != ra_to and (ra_from, ra_to) != (360.0, 0.0),
+    "has no width (write 0 and 360 to go all the way around)",
     dec_from < dec_to, "must have dec_from below dec_to"
 
 pub type Radius = F64 where 0.0 < it <= 180.0, "must be above 0 and at most 180 degrees"
