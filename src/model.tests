@@ -7,26 +7,31 @@ pub data Place { ra: F64, dec: F64 }
 pub data Row {
   id: Int,
   version: Int,
-  hour: Int,  // Since the start of 1970, at a telescope in Greenwich.
+  second: Int,  // Since the start of 1970, in UTC.
   place: Place,
   rotation: F64,
   filter: Text,
   is_accepted: Bool,
   depth: F64,
+  seeing: F64?,
 }
 
-pub data Sensor { x: F64, y: F64, width: F64, height: F64, is_dead: Bool }
+// A night is the day number of its date.
+pub data Sensor { x: F64, y: F64, width: F64, height: F64, is_dead: Bool, dead_since: Int? = none }
+
+pub data Filter { name: Text, depth: F64, nights: Int, max_seeing: F64?, min_exposure_depth: F64? }
 
 // What's promised is a circle and a box, both around `middle`.
-pub data Survey { nside: Int, middle: Place, radius: F64, sensors: List<Sensor>, rows: List<Row> }
-
-pub table Filter | depth: F64 | nights: Int {
-  g              | 23.777     | 2
-  r              | 23.333     | 3
+pub data Survey {
+  nside: Int,
+  longitude: F64,
+  filters: List<Filter>,
+  seasons: List<Int>,  // The first night of each.
+  middle: Place,
+  radius: F64,
+  sensors: List<Sensor>,
+  rows: List<Row>,
 }
-
-// The first night of the second season.
-pub const second_season = 4
 
 fn sin(degrees: F64) -> F64 { degrees.to_radians().sin() }
 fn cos(degrees: F64) -> F64 { degrees.to_radians().cos() }
@@ -54,11 +59,24 @@ fn cos_distance(a: Place, b: Place) -> F64 {
 
 pub fn Survey.is_in_circle(self, cell: Place) -> Bool { cos_distance(cell, @middle) > cos(@radius) }
 
+pub fn Survey.is_in_box(self, cell: Place) -> Bool {
+  (cell.dec - @middle.dec).abs() < @radius and cos(cell.ra - @middle.ra) > cos(@radius)
+}
+
 pub fn Survey.promised(self) -> List<Place> {
   cells(@nside).filter(
-    cell => (cell.dec - @middle.dec).abs() < @radius
-      and (cos(cell.ra - @middle.ra) > cos(@radius) or @is_in_circle(cell))
+    cell => (cell.dec - @middle.dec).abs() < @radius and (@is_in_box(cell) or @is_in_circle(cell))
   )
+}
+
+// The position of the row's season.
+pub fn Survey.season_of(self, row: Row) -> Int {
+  @seasons.count(first_night => first_night <= @night_of(row)) - 1
+}
+
+fn Survey.night_of(self, row: Row) -> Int {
+  local_days = (F64(row.second) + @longitude / 15.0 * 3600.0) / 86400.0
+  (local_days - 0.5 + 1e-7).floor().to_int() else panic("it's finite")  // Noon starts a night.
 }
 
 fn Survey.saw(self, row: Row, cell: Place) -> Bool {
@@ -73,34 +91,62 @@ fn Survey.saw(self, row: Row, cell: Place) -> Bool {
     sensor => (distance * sin(bearing) - sensor.x).abs() < sensor.width / 2.0
       and (distance * cos(bearing) - sensor.y).abs() < sensor.height / 2.0
   )
-  ahead > 0.0 and not under.is_empty() and not under.any(sensor => sensor.is_dead)
+  night = @night_of(row)
+  ahead > 0.0
+    and not under.is_empty()
+    and not under.any(sensor => sensor.is_dead and night >= (sensor.dead_since else night))
 }
 
-pub data Reached { depth: F64, nights: Int }
-
-pub fn Survey.reached(self, cell: Place, filter: Filter, before_night: Int = 1000) -> Reached {
-  var best_by_id = Map<Int, F64>(), nights = Set<Int>()
-  for row in @rows {
-    night = (row.hour - 12) / 24
-    if row.filter != filter.name or night >= before_night or not @saw(row, cell) { continue }
+// The best usable row of each exposure in a filter.
+pub fn Survey.counted(self, filter: Filter) -> List<Row> {
+  var best_by_id = Map<Int, Row>()
+  for row in @rows.sorted_by(row => row.depth) {
+    if row.filter != filter.name or row.depth < (filter.min_exposure_depth else 0.0) { continue }
+    if filter.max_seeing is some(limit) and (row.seeing else F64.infinity()) > limit { continue }
     if @rows.any(
       other => other.id == row.id and not other.is_accepted and other.version >= row.version
     ) {
       continue
     }
 
-    best_by_id[row.id] = max(best_by_id.get(row.id) else 0.0, row.depth)
-    nights.add(night)
+    best_by_id[row.id] = row
   }
 
-  var sum = 0.0
-  for _, depth in best_by_id { sum += F64(10).pow(0.8 * depth) }
-  Reached { depth: 1.25 * sum.log10(), nights: nights.size }
+  best_by_id.values()
 }
 
-pub fn Survey.is_finished(self, cell: Place, before_night: Int = 1000) -> Bool {
-  Filter.all.all(filter => {
-    reached = @reached(cell, filter, before_night)
-    reached.depth >= filter.depth and reached.nights >= filter.nights
+pub data Reached { depth: F64, nights: Int }
+
+pub fn Reached.meets(self, filter: Filter) -> Bool {
+  @depth >= filter.depth and @nights >= filter.nights
+}
+
+fn Survey.stack(self, rows: [Row]) -> Reached {
+  var sum = 0.0
+  for row in rows { sum += F64(10).pow(0.8 * row.depth) }
+  Reached { depth: 1.25 * sum.log10(), nights: Set.of(rows.map(row => @night_of(row))).size }
+}
+
+pub data Cell {
+  place: Place,
+  reached: List<Reached>,      // In each filter.
+  is_finished_by: List<Bool>,  // The end of each season.
+}
+
+pub fn Cell.is_finished(self) -> Bool { @is_finished_by.last() == true }
+
+pub fn Survey.measure(self) -> List<Cell> {
+  counted = @filters.map(filter => @counted(filter))
+  @promised().map(place => {
+    seen = counted.map(rows => rows.filter(row => @saw(row, place)))
+    var is_finished_by = List.filled(@seasons.size, true)
+    for season in 0..@seasons.size {
+      for at, filter in @filters {
+        so_far = seen[at].filter(row => @season_of(row) <= season)
+        if not @stack(so_far).meets(filter) { is_finished_by[season] = false }
+      }
+    }
+
+    Cell { place, reached: seen.map(rows => @stack(rows)), is_finished_by }
   })
 }

@@ -1,5 +1,6 @@
 // Runs random surveys from their input text to their summary, at the sky's awkward places.
 import random
+import time
 import ./camera
 import ./exposures { Exposures }
 import ./model { Filter, Place, Row, Sensor, Survey }
@@ -17,67 +18,131 @@ fn between(edit rng: random.Rng, low: F64, high: F64) -> F64 { low + (high - low
 
 fn random_depth(edit rng: random.Rng) -> F64 { F64(2250 + rng.below(150)) / 100.0 }
 
-fn random_row(edit rng: random.Rng, id: Int, survey: Survey) -> Row {
+// Seeing comes in tenths, so that some of it is exactly at a cut.
+fn random_seeing(edit rng: random.Rng) -> F64? {
+  if rng.below(12) == 0 { none } else { F64(6 + rng.below(10)) / 10.0 }
+}
+
+const nights_observed = 18
+
+fn random_row(edit rng: random.Rng, id: Int, filter: Str, survey: Survey) -> Row {
   spread = survey.radius / 2.0
   ra_spread = if survey.middle.dec.abs() > 80.0 { 180.0 } else { spread }
+  night = survey.seasons[0] + rng.below(nights_observed)
+  noon = 43_200 - ((survey.longitude * 240.0).to_int() else panic("it's finite"))
   Row {
     id,
     version: 2,
-    hour: 12 + rng.below(6 * 24),
+    second: night * 86_400 + noon + [0, 86_399, rng.below(86_400)][rng.below(3)],
     place: Place {
       ra: (survey.middle.ra + between(edit rng, -ra_spread, ra_spread)).floor_mod(360.0),
       dec: (survey.middle.dec + between(edit rng, -spread, spread)).clamp(-90.0, 90.0),
     },
     rotation: between(edit rng, -360.0, 360.0),
-    filter: Filter.all[id % 2].name,
+    filter,
     is_accepted: true,
     depth: random_depth(edit rng),
+    seeing: random_seeing(edit rng),
   }
+}
+
+// The depth takes about as many exposures as the nights do, so either may hold a cell back. No
+// single exposure is exactly that deep, which the model's floats couldn't decide.
+fn random_filter(edit rng: random.Rng, name: Str) -> Filter {
+  nights = 1 + rng.below(7)
+  Filter {
+    name,
+    depth: F64(23_003 + 160 * nights + 10 * rng.below(40)) / 1000.0,
+    nights,
+    max_seeing: if rng.below(2) == 0 { F64(13 + rng.below(2)) / 10.0 } else { none },
+    min_exposure_depth: if rng.below(2) == 0 { F64(2260 + rng.below(20)) / 100.0 } else { none },
+  }
+}
+
+// One sensor is dead, one dies partway through, and so does a patch in the middle.
+fn random_sensors(edit rng: random.Rng, radius: F64, first_night: Int) -> List<Sensor> {
+  var sensors = List.filled_by(9, at => Sensor {
+    x: F64(at % 3 - 1) * radius * 0.5,
+    y: F64(at / 3 - 1) * radius * 0.4,
+    width: between(edit rng, 0.4, 0.55) * radius,
+    height: between(edit rng, 0.3, 0.45) * radius,
+    is_dead: at is 2 | 3,
+    dead_since: if at == 3 { first_night + rng.below(nights_observed) } else { none },
+  })
+
+  sensors.push(Sensor {
+    ..sensors[4],
+    width: 0.2 * radius,
+    is_dead: true,
+    dead_since: first_night + rng.below(nights_observed),
+  })
+
+  rng.shuffle(edit sensors)
+  sensors
 }
 
 // The survey is some twenty cells across, at any nside.
 fn random_survey(edit rng: random.Rng, site: Site) -> Survey {
   nside = 16 << rng.below(3)
   radius = 601.0 / F64(nside)
-  sensors = List.filled_by(9, at => Sensor {
-    x: F64(at % 3 - 1) * radius * 0.5,
-    y: F64(at / 3 - 1) * radius * 0.4,
-    width: between(edit rng, 0.4, 0.55) * radius,
-    height: between(edit rng, 0.3, 0.45) * radius,
-    is_dead: at == 2,
-  })
-
+  first_night = [-9, 20_000][rng.below(2)]
+  season_count = 1 + rng.below(6)
+  var names: List<Text> = ["u", "g", "r", "i", "z"]
+  rng.shuffle(edit names)
   var survey = Survey {
     nside,
+    longitude: F64(rng.below(1441) - 720) / 4.0,
+    filters: List.filled_by(1 + rng.below(4), at => random_filter(edit rng, names[at])),
+    seasons: List.filled_by(season_count, at => first_night + at * nights_observed / season_count),
     middle: Place { ra: site.ra, dec: site.dec },
     radius,
-    sensors,
+    sensors: random_sensors(edit rng, radius, first_night),
     rows: [],
   }
 
-  for id in 0..24 { survey.rows.push(random_row(edit rng, id, survey)) }
-  for _ in 0..12 {
-    original = survey.rows[rng.below(24)]
+  // Each filter that the survey doesn't require gets a few exposures too.
+  for at, name in names {
+    count = if survey.filters.get(at) is some(filter) { 10 + 5 * filter.nights } else { at }
+    for _ in 0..count {
+      survey.rows.push(random_row(edit rng, survey.rows.size, name, survey))
+    }
+  }
+
+  exposures = survey.rows.size
+  for _ in 0..exposures / 2 {
+    original = survey.rows[rng.below(exposures)]
     survey.rows.push(Row {
       ..original,
       version: 1 + rng.below(3),
       is_accepted: rng.below(3) > 0,
       depth: random_depth(edit rng),
+      seeing: random_seeing(edit rng),
     })
   }
 
   survey
 }
 
+fn date_text(night: Int) -> Text { "{time.date(Moment.from_seconds(night * 86_400))}" }
+
+fn filter_text(filter: Filter) -> Text {
+  var text = """
+    \{"name": "{filter.name}", "depth": {filter.depth}, "nights": {filter.nights}
+    """
+  if filter.max_seeing is some(limit) { text.add(`, "max_seeing": ` + "{limit}") }
+  if filter.min_exposure_depth is some(limit) { text.add(`, "min_exposure_depth": ` + "{limit}") }
+  text + "}"
+}
+
 fn plan_text(survey: Survey) -> Text {
   (middle, radius) = (survey.middle, survey.radius)
-  filters = Filter.all.map(filter => """
-    \{"name": "{filter.name}", "depth": {filter.depth}, "nights": {filter.nights}}
+  seasons = survey.seasons.map(night => """
+    \{"name": "From {night}", "starts": "{date_text(night)}"}
     """)
   """
-    \{"name": "Random", "nside": {survey.nside}, "longitude": 0, "filters": [{filters.join(",")}],
-     "seasons": [\{"name": "A", "starts": "1970-01-01"},
-                 \{"name": "B", "starts": "1970-01-0{1 + model.second_season}"}],
+    \{"name": "Random", "nside": {survey.nside}, "longitude": {survey.longitude},
+     "filters": [{survey.filters.map(filter_text).join(",")}],
+     "seasons": [{seasons.join(",")}],
      "regions": [
        \{"name": "Circle", "shapes": [
          \{"type": "circle", "ra": {middle.ra}, "dec": {middle.dec}, "radius": {radius}}]},
@@ -90,17 +155,19 @@ fn plan_text(survey: Survey) -> Text {
 }
 
 fn run(survey: Survey) -> Summary {
-  var layout = "x,y,width,height,status\n"
+  var layout = "x,y,width,height,status,dead_since\n"
   for sensor in survey.sensors {
     status = if sensor.is_dead { "dead" } else { "live" }
-    layout.add("{sensor.x},{sensor.y},{sensor.width},{sensor.height},{status}\n")
+    dead_since = sensor.dead_since.map(date_text) else ""
+    layout.add("{sensor.x},{sensor.y},{sensor.width},{sensor.height},{status},{dead_since}\n")
   }
 
-  var log = "id,version,time,ra,dec,rotation,filter,status,depth\n"
+  var log = "id,version,time,ra,dec,rotation,filter,status,depth,seeing\n"
   for row in survey.rows {
     status = if row.is_accepted { "accepted" } else { "rejected" }
-    log.add("{row.id},{row.version},{Moment.from_seconds(row.hour * 3600)},")
-    log.add("{row.place.ra},{row.place.dec},{row.rotation},{row.filter},{status},{row.depth}\n")
+    seeing = row.seeing.map(width => "{width}") else ""
+    log.add("{row.id},{row.version},{Moment.from_seconds(row.second)},{row.place.ra},")
+    log.add("{row.place.dec},{row.rotation},{row.filter},{status},{row.depth},{seeing}\n")
   }
 
   var logged = Exposures.new()
@@ -109,39 +176,46 @@ fn run(survey: Survey) -> Summary {
 }
 
 test "the summary matches the slow model" {
-  var rng = random.new(each(0..8))
-  survey = random_survey(edit rng, each(Site.all))
+  seed = each(0..48)
+  var rng = random.new(seed)
+  survey = random_survey(edit rng, Site.all[seed % 4])
   found = run(survey)
-  cells = survey.promised()
+  cells = survey.measure()
 
   expect 0 < found.finished < found.promised
   expect found.promised == cells.size
-  expect found.finished == cells.count(cell => survey.is_finished(cell))
-  expect found.seasons[0].finished
-    == cells.count(cell => survey.is_finished(cell, model.second_season))
-  for at, filter in Filter.all {
-    expect found.filters[at].met == cells
-      .map(cell => survey.reached(cell, filter))
-      .count(reached => reached.depth >= filter.depth and reached.nights >= filter.nights)
+  expect found.finished == cells.count(cell => cell.is_finished())
+  expect found.filters.size == survey.filters.size and found.seasons.size == survey.seasons.size
+  for at, filter in survey.filters {
+    shown = found.filters[at]
+    expect (shown.name, shown.depth, shown.nights) == (filter.name, filter.depth, filter.nights)
+    expect shown.met == cells.count(cell => cell.reached[at].meets(filter))
+  }
+
+  for at, season in found.seasons {
+    expect season.name == "From {survey.seasons[at]}"
+    expect season.finished == cells.count(cell => cell.is_finished_by[at])
+    expect season.newly_finished == cells.count(cell => cell.is_finished_by.find(true) == at)
   }
 }
 
 test "what a region lacks matches the slow model" {
-  var rng = random.new(each(8..12))
-  survey = random_survey(edit rng, each(Site.all))
+  seed = each(48..72)
+  var rng = random.new(seed)
+  survey = random_survey(edit rng, Site.all[seed % 4])
   found = run(survey)
   circle = found.regions.first_where(region => region.name == "Circle") else panic("it's planned")
-  cells = survey.promised().filter(cell => survey.is_in_circle(cell))
+  cells = survey.measure().filter(cell => survey.is_in_circle(cell.place))
 
-  expect circle.unfinished == cells.count(cell => not survey.is_finished(cell))
-  for at, filter in Filter.all {
+  expect circle.unfinished == cells.count(cell => not cell.is_finished())
+  for at, filter in survey.filters {
     lack = circle.lacks[at]
-    seen = cells.map(cell => survey.reached(cell, filter)).filter(reached => reached.nights > 0)
+    seen = cells.map(cell => cell.reached[at]).filter(reached => reached.nights > 0)
     gaps = seen.map(reached => filter.depth - reached.depth).filter(gap => gap > 0.0)
     expect lack.unobserved == cells.size - seen.size
     expect lack.too_few_nights == seen.count(reached => reached.nights < filter.nights)
     expect lack.too_shallow == gaps.size
-    expect lack.mean_shortfall.is_near(gaps.sum() / F64(gaps.size), 0.001)
+    expect lack.mean_shortfall.is_near(gaps.sum() / F64(max(gaps.size, 1)), 0.001)
   }
 }
 
@@ -158,12 +232,19 @@ test "an accepted exposure or copy never undoes progress" (seed: u16, site: Site
   var survey = random_survey(edit rng, site)
   before = run(survey)
   added = if is_copy {
-    survey.rows[rng.below(24)]
+    survey.rows[rng.below(survey.rows.size)]
   } else {
-    random_row(edit rng, 24 + rng.below(2), survey)
+    random_row(edit rng, -1, survey.filters[rng.below(survey.filters.size)].name, survey)
   }
 
-  survey.rows.push(Row { ..added, version: rng.below(5), depth: random_depth(edit rng) })
+  survey.rows.push(Row {
+    ..added,
+    version: rng.below(5),
+    is_accepted: true,
+    depth: random_depth(edit rng),
+    seeing: random_seeing(edit rng),
+  })
+
   after = run(survey)
 
   for at, season in before.seasons { expect after.seasons[at].finished >= season.finished }
