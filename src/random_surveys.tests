@@ -1,11 +1,13 @@
 // Runs random surveys from their input text to their summary, at the sky's awkward places.
+import json
 import random
 import time
 import ./camera
 import ./exposures { Exposures }
-import ./model { Filter, Place, Row, Sensor, Survey }
+import ./model { Filter, Place, Reached, Row, Sensor, Survey }
 import ./plan
-import ./summary { Summary }
+import ./report
+import ./summary { FilterLack, Summary }
 
 table Site          | ra: F64 | dec: F64 {
   north_pole        | 10.1    | 90.0
@@ -199,23 +201,67 @@ test "the summary matches the slow model" {
   }
 }
 
+fn expect_lack(lack: FilterLack, filter: Filter, cells: [Reached]) {
+  seen = cells.filter(reached => reached.nights > 0)
+  gaps = seen.map(reached => filter.depth - reached.depth).filter(gap => gap > 0.0)
+  missing = seen.map(reached => filter.nights - reached.nights).filter(nights => nights > 0)
+  expect lack.filter == filter.name
+  expect lack.short == cells.count(reached => not reached.meets(filter))
+  expect lack.unobserved == cells.size - seen.size
+  expect lack.too_few_nights == missing.size
+  expect lack.most_nights_missing == (missing.max() else 0)
+  expect lack.too_shallow == gaps.size
+  expect lack.mean_shortfall.is_near(gaps.sum() / F64(max(gaps.size, 1)), 0.001)
+  expect lack.worst_shortfall.is_near(gaps.max() else 0.0, 0.001)
+}
+
 test "what a region lacks matches the slow model" {
   seed = each(48..72)
   var rng = random.new(seed)
   survey = random_survey(edit rng, Site.all[seed % 4])
   found = run(survey)
-  circle = found.regions.first_where(region => region.name == "Circle") else panic("it's planned")
-  cells = survey.measure().filter(cell => survey.is_in_circle(cell.place))
+  promised = survey.measure()
+  ranking = [
+    ("Circle", promised.filter(cell => survey.is_in_circle(cell.place))),
+    ("Box", promised.filter(cell => survey.is_in_box(cell.place))),
+  ].sorted_by(((_, cells)) => -cells.count(cell => not cell.is_finished()))
 
-  expect circle.unfinished == cells.count(cell => not cell.is_finished())
-  for at, filter in survey.filters {
-    lack = circle.lacks[at]
-    seen = cells.map(cell => cell.reached[at]).filter(reached => reached.nights > 0)
-    gaps = seen.map(reached => filter.depth - reached.depth).filter(gap => gap > 0.0)
-    expect lack.unobserved == cells.size - seen.size
-    expect lack.too_few_nights == seen.count(reached => reached.nights < filter.nights)
-    expect lack.too_shallow == gaps.size
-    expect lack.mean_shortfall.is_near(gaps.sum() / F64(max(gaps.size, 1)), 0.001)
+  expect found.regions.size == ranking.size
+  for rank, (name, cells) in ranking {
+    region = found.regions[rank]
+    expect (region.name, region.promised) == (name, cells.size)
+    expect region.unfinished == cells.count(cell => not cell.is_finished())
+
+    var shown = 0
+    for at, filter in survey.filters {
+      if cells.all(cell => cell.reached[at].meets(filter)) { continue }
+      expect_lack(region.lacks[shown], filter, cells.map(cell => cell.reached[at]))
+      shown += 1
+    }
+
+    expect region.lacks.size == shown
+  }
+}
+
+test "what became of the rows matches the slow model" (seed: u16, site: Site) {
+  var rng = random.new(seed)
+  survey = random_survey(edit rng, site)
+  found = run(survey)
+  exposures = Map.of(survey.rows, row => (row.id, row)).values()
+  counted = survey.filters.flat_map(filter => survey.counted(filter))
+  others = exposures.filter(row => not survey.filters.any(filter => filter.name == row.filter))
+  var by_filter = Map<Text, Int>()
+  for row in others { by_filter.increment(row.filter) }
+
+  expect found.exposures == summary.ExposureCounts {
+    counted: counted.size,
+    unusable: exposures.size - counted.size - others.size,
+    in_other_filters: by_filter,
+    extra_copies: survey.rows.size - exposures.size,
+  }
+
+  for at, season in found.seasons {
+    expect season.exposures == counted.count(row => survey.season_of(row) == at)
   }
 }
 
@@ -224,7 +270,39 @@ test "the order of the rows changes nothing" (seed: u16, site: Site) {
   var survey = random_survey(edit rng, site)
   before = run(survey)
   rng.shuffle(edit survey.rows)
-  expect run(survey) == before
+  after = run(survey)
+  expect after == before
+
+  // Maps are equal in any order, but they're printed in just one.
+  expect report.render(after) == report.render(before)
+  expect json.encode(after) == json.encode(before)
+}
+
+test "reprocessing every exposure, no deeper, adds only copies" (seed: u16, site: Site) {
+  var rng = random.new(seed)
+  var survey = random_survey(edit rng, site)
+  var expected = run(survey)
+  expected.exposures.extra_copies += survey.rows.size
+  survey.rows += survey.rows.map(row => Row { ..row, depth: row.depth - 0.1 * F64(rng.below(2)) })
+  expect run(survey) == expected
+}
+
+test "rejected exposures, or a dead camera, leave every cell unobserved" (seed: u16, site: Site) {
+  var rng = random.new(seed)
+  var survey = random_survey(edit rng, site)
+  if each(true, false) {
+    survey.rows += survey.rows.map(row => Row { ..row, is_accepted: false })
+  } else {
+    survey.sensors += survey.sensors.map(sensor => {
+      Sensor { ..sensor, is_dead: true, dead_since: survey.seasons[0] }
+    })
+  }
+
+  found = run(survey)
+  expect found.finished == 0
+  for region in found.regions {
+    expect region.lacks.map(lack => lack.unobserved) == survey.filters.map(_ => region.promised)
+  }
 }
 
 test "an accepted exposure or copy never undoes progress" (seed: u16, site: Site, is_copy: Bool) {
