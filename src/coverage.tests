@@ -1,24 +1,31 @@
+import random
+import ./camera { Point }
 import ./pointing { Pointing }
+import ./regions
 import ./stacking { Frame, Goal }
 
 const whole_sky = `{"type": "box", "ra_from": 0, "ra_to": 360, "dec_from": -90, "dec_to": 90}`
 const north = `{"type": "box", "ra_from": 0, "ra_to": 360, "dec_from": 0.01, "dec_to": 90}`
 
-// Measures what one exposure finishes, with a region for each shape.
-fn measure_one(nside: Int, shapes: [Str], sensors: Str, pointing: Pointing) -> Coverage {
-  regions =
+// A plan with a region for each shape.
+fn plan_of(nside: Int, shapes: [Str]) -> Plan {
+  named =
     List.filled_by(shapes.size, at => `{"name": "` + "{at}" + `", "shapes": [` + shapes[at] + "]}")
-  promised = plan.parse(
+  plan.parse(
     `{"name": "Test", "longitude": 0, "nside": `
       + "{nside},"
       + `"filters": [{"name": "g", "depth": 24, "nights": 1}],`
       + `"seasons": [{"name": "A", "starts": "1970-01-01"}], "regions": [`
-      + regions.join(",")
+      + named.join(",")
       + "]}"
   )
+}
+
+// Measures what one exposure finishes.
+fn measure_one(nside: Int, shapes: [Str], sensors: Str, pointing: Pointing) -> Coverage {
   band =
     Band.new(Goal { weight: 1, nights: 1 }, [Frame { axes: pointing.axes(), night: 0, weight: 1 }])
-  measure(promised, camera.parse("x,y,width,height,status\n{sensors}"), [band])
+  measure(plan_of(nside, shapes), camera.parse("x,y,width,height,status\n{sensors}"), [band])
 }
 
 test "a cell in two regions counts in each, but only once in the whole" {
@@ -50,4 +57,56 @@ fn boxes_with_ring(nside: Int, dec: F64) -> (Bool, Bool) {
 
 test "a ring of cells on a box's edge belongs to the box that's north of it" {
   expect boxes_with_ring(each(4, 64), each(-30.0, 0.0, 30.0)) == (true, false)
+}
+
+// The sweep drops frames and regions that can't reach a tile. The next test is of cases where it
+// has least to spare: the camera is one small sensor at the edge of a field that's far wider than a
+// tile, and the region's edge runs through what that sensor sees.
+test "the sweep counts what trying every frame on every cell does" (seed: u32, order: Order) {
+  var rng = random.new(seed)
+  nside = 1 << order
+  patch = random_tile(edit rng, nside / 32)
+  (target, cell_width) = (patch.center(), grid.cell_area(nside).sqrt())
+
+  // The tile holds the circle of this radius around its center, however it's stretched.
+  circle = regions.Circle { ra: target.ra, dec: target.dec, radius: 8.0 * cell_width }
+  var promised = plan_of(nside, [whole_sky])
+  promised.regions[0].shapes = [:circle(circle)]
+
+  reach = [0.1, 2.0, 30.0][rng.below(3)]
+  axes = Pointing.from_degrees(
+    target.ra + reach * (rng.float() - 0.5),
+    (target.dec + reach * (rng.float() - 0.5)).clamp(-90.0, 90.0),
+    360.0 * rng.float(),
+  ).axes()
+  corner = axes.project(target.direction()) else panic("the target is in front of the camera")
+  layout = Camera.new([sensor_ending_at(corner, sky.microdegrees(20.0 * cell_width))])
+  band = Band.new(Goal { weight: 1, nights: 1 }, [Frame { axes, night: 0, weight: 1 }])
+
+  centers = patch.split(32)
+    .map(cell => cell.center())
+    .filter(center => promised.regions[0].contains(center))
+  seen = centers.count(center => band.stack_at(center.direction(), layout).nights > 0)
+  found = measure(promised, layout, [band]).whole
+  expect 0 < seen < centers.size
+  expect (found.cells, found.finished()) == (centers.size, seen)
+}
+
+type Order = Int where 8 <= it <= 24
+
+// Many of these touch a face's edge or corner, where the poles and right ascension 0 are.
+fn random_tile(edit rng: random.Rng, nside: Int) -> Tile {
+  x = [0, nside - 1, rng.below(nside)][rng.below(3)]
+  y = [0, nside - 1, rng.below(nside)][rng.below(3)]
+  Tile { nside, face: rng.below(12), x, y }
+}
+
+// A square sensor that runs from a corner toward the optical axis.
+fn sensor_ending_at(corner: Point, side: Int) -> camera.Sensor {
+  low = Point {
+    x: if corner.x > 0 { corner.x - side } else { corner.x },
+    y: if corner.y > 0 { corner.y - side } else { corner.y },
+  }
+
+  camera.Sensor { low, high: Point { x: low.x + side, y: low.y + side }, health: :live }
 }
