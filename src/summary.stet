@@ -92,6 +92,14 @@ fn filter_progress(plan: Plan, whole: Tally) -> List<FilterProgress> {
 
 fn season_progress(plan: Plan, whole: Tally, counts: selection.Counts) -> List<SeasonProgress> {
   claim result.sum(season => season.newly_finished) == whole.cells - whole.unfinished
+  claim result.size == whole.finished_by_season.size
+  claim every at, season in result {
+    season.newly_finished == whole.finished_by_season[at]
+      and season.finished == whole.finished_by_season[..at + 1].sum()
+  }
+
+  // The last row never disagrees with the headline.
+  claim if result.last() is some(last) { last.finished == whole.cells - whole.unfinished }
 
   var seasons = List<SeasonProgress>(), finished = 0
   for at, newly_finished in whole.finished_by_season {
