@@ -29,6 +29,15 @@ fn goal_of(filter: Filter) -> Goal {
 }
 
 fn judge(exposure: Exposure, plan: Plan) -> Verdict {
+  proved require plan.is_valid()
+  claim every at, filter in plan.filters {
+    if result is :counted(chosen, frame) and chosen == at {
+      frame_for(filter, exposure, plan.longitude) is some(expected) and identical(frame, expected)
+    } else {
+      frame_for(filter, exposure, plan.longitude) is none
+    }
+  }
+
   observation = exposure.observation
   filter = plan.filters.find_where(required => required.name == observation.filter)
     else return :other_filter
@@ -42,7 +51,43 @@ fn judge(exposure: Exposure, plan: Plan) -> Verdict {
   })
 }
 
+// The frame that an exposure gives to one filter, if any. Only claims call this. They check `judge`
+// against it, so the two must stay apart.
+fn frame_for(filter: Filter, exposure: Exposure, longitude: nights.Longitude) -> Frame? {
+  Exposure { observation, copies: all_copies } = exposure
+  if observation.filter != filter.name { return none }
+
+  min_depth = if filter.min_exposure_depth is some(least) { depth.millimag(least) } else { none }
+  reached = try copies.counted_depth(all_copies, Cuts { max_seeing: filter.max_seeing, min_depth })
+  Frame {
+    axes: observation.pointing.axes(),
+    night: nights.night_of(observation.time, longitude),
+    weight: depth.weight_of(reached),
+  }
+}
+
+pub spec fn frames_for(filter: Filter, exposures: [Exposure], plan: Plan) -> [Frame] {
+  exposures.filter_map(exposure => frame_for(filter, exposure, plan.longitude))
+}
+
+pub spec fn is_goal_of(filter: Filter, goal: Goal) -> Bool {
+  goal.nights == filter.nights and goal.weight == depth.weight_of(depth.millimag(filter.depth))
+}
+
 pub fn select(exposures: Exposures, plan: Plan) -> Selection {
+  proved require plan.is_valid()
+
+  // Each band asks for just what the plan does, and has one frame for each exposure that counts.
+  claim if succeeds {
+    result.bands.size == plan.filters.size and every at, filter in plan.filters {
+      is_goal_of(filter, result.bands[at].goal)
+        and is_permutation(
+          result.bands[at].frames,
+          frames_for(filter, exposures.by_id.values(), plan),
+        )
+    }
+  }
+
   // Each id gives one frame or is set aside, however many copies it has.
   claim if succeeds {
     result.bands.sum(band => band.frames.size)
@@ -54,6 +99,14 @@ pub fn select(exposures: Exposures, plan: Plan) -> Selection {
   var frames = List.filled(plan.filters.size, List<Frame>())
   var counts = Counts { counted_by_season: List.filled(plan.seasons.size, 0) }
   for id, exposure in exposures.by_id {
+    invariant frames.size == plan.filters.size
+    invariant every at, filter in plan.filters {
+      identical(
+        frames[at][..],
+        frames_for(filter, exposures.by_id.values()[..exposures.by_id.size - _rest.size()], plan),
+      )
+    }
+
     counts.extra_copies += exposure.copies.size - 1
     match judge(exposure, plan) {
       :other_filter => counts.in_other_filters.increment(exposure.observation.filter)
@@ -71,7 +124,11 @@ pub fn select(exposures: Exposures, plan: Plan) -> Selection {
 }
 
 fn bands_of(filters: [Filter], frames: [List<Frame>]) -> List<Band> {
+  require filters.size == frames.size
   claim result.sum(band => band.frames.size) == frames.sum(listed => listed.size)
+  claim result.size == filters.size and every at, band in result {
+    is_goal_of(filters[at], band.goal) and is_permutation(band.frames, frames[at])
+  }
 
   var bands = List<Band>()
   for at, in_filter in frames { bands.push(Band.new(goal_of(filters[at]), in_filter)) }

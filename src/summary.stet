@@ -48,6 +48,8 @@ pub data FilterLack {
 }
 
 pub fn summarize(plan: Plan, camera: Camera, exposures: Exposures) -> Summary {
+  proved require plan.is_valid()
+
   selected = selection.select(exposures, plan)
   found = coverage.measure(plan, camera, selected.bands)
 
