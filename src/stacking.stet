@@ -8,7 +8,7 @@ import ./sky { Vector }
 // An exposure that counts.
 pub data Frame { axes: Axes, night: Night, weight: Weight }
 
-fn Frame.saw(self, direction: Vector, camera: Camera) -> Bool {
+pub fn Frame.saw(self, direction: Vector, camera: Camera) -> Bool {
   @axes.project(direction) is some(point) and camera.records(point, @night)
 }
 
@@ -53,9 +53,17 @@ spec fn separate_nights(frames: [Frame], direction: Vector, camera: Camera) -> I
   separate_nights(others, direction, camera) + Int(last.saw(direction, camera) and not is_repeat)
 }
 
+pub spec fn Goal.is_met_by(self, frames: [Frame], direction: Vector, camera: Camera) -> Bool {
+  total_weight(frames, direction, camera) >= @weight
+    and separate_nights(frames, direction, camera) >= @nights
+}
+
 pub spec fn Band.is_met_at(self, direction: Vector, camera: Camera) -> Bool {
-  total_weight(@frames, direction, camera) >= @goal.weight
-    and separate_nights(@frames, direction, camera) >= @goal.nights
+  @goal.is_met_by(@frames, direction, camera)
+}
+
+pub spec fn taken_before(night: Night, frames: [Frame]) -> [Frame] {
+  frames.filter(frame => frame.night < night)
 }
 
 pub fn Band.stack_at(self, direction: Vector, camera: Camera) -> Stack {
@@ -63,6 +71,12 @@ pub fn Band.stack_at(self, direction: Vector, camera: Camera) -> Stack {
   claim result.nights == separate_nights(@frames, direction, camera)
   claim (result.met_on is not none)
     == (result.weight >= @goal.weight and result.nights >= @goal.nights)
+
+  // It's dated to the first night that was enough.
+  claim every night: Night {
+    (result.met_on is some(met) and met < night)
+      == @goal.is_met_by(taken_before(night, @frames), direction, camera)
+  }
 
   var stack = Stack {}
   var latest_night: Night? = none
@@ -75,6 +89,21 @@ pub fn Band.stack_at(self, direction: Vector, camera: Camera) -> Stack {
 
     invariant if latest_night is some(latest) {
       any done in @frames[..at] { done.night == latest and done.saw(direction, camera) }
+    }
+
+    invariant (stack.met_on is not none)
+      == (stack.weight >= @goal.weight and stack.nights >= @goal.nights)
+    invariant if stack.met_on is some(met) { at > 0 and met <= @frames[at - 1].night }
+    invariant every night: Night {
+      (stack.met_on is some(met) and met < night)
+        == @goal.is_met_by(taken_before(night, @frames[..at]), direction, camera)
+    }
+
+    prove every night: Night {
+      identical(
+        taken_before(night, @frames[..at + 1]),
+        if frame.night < night { @frames[..at + 1] } else { taken_before(night, @frames[..at]) },
+      )
     }
 
     if not frame.saw(direction, camera) { continue }
@@ -118,4 +147,81 @@ pub proof fn another_frame_never_reduces_depth(
 pub proof fn unseen_sky_is_never_finished(band: Band, direction: Vector, camera: Camera) {
   require every frame in band.frames { not frame.saw(direction, camera) }
   claim band.stack_at(direction, camera).met_on is none
+}
+
+// The nights on which the point was seen, each listed once.
+spec fn nights_seen(frames: [Frame], direction: Vector, camera: Camera) -> [Night] {
+  claim result.size == separate_nights(frames, direction, camera)
+  claim result.all_distinct(night => night)
+  claim every night in result {
+    any frame in frames { frame.night == night and frame.saw(direction, camera) }
+  }
+
+  claim every frame in frames {
+    if frame.saw(direction, camera) { result.has(frame.night) }
+  }
+
+  last = frames.last() else return []
+  earlier = nights_seen(frames[..frames.size - 1], direction, camera)
+  if last.saw(direction, camera) and not earlier.has(last.night) {
+    earlier + [last.night]
+  } else {
+    earlier
+  }
+}
+
+// Whether each frame that saw the point is in `more` at least as often as it's in `frames`.
+pub spec fn is_covered(frames: [Frame], more: [Frame], direction: Vector, camera: Camera) -> Bool {
+  every frame in frames {
+    if frame.saw(direction, camera) { frames.count_of(frame) <= more.count_of(frame) }
+  }
+}
+
+proof fn covering_keeps_the_weight(
+  frames: [Frame],
+  more: [Frame],
+  direction: Vector,
+  camera: Camera,
+) {
+  require is_covered(frames, more, direction, camera)
+  claim total_weight(frames, direction, camera) <= total_weight(more, direction, camera)
+  decreases frames.size
+
+  if frames.last() is some(last) {
+    others = frames[..frames.size - 1]
+    prove identical(frames, others + [last])
+    if last.saw(direction, camera) {
+      prove more.count_of(last) > 0
+      if more.find_where(frame => identical(frame, last)) is some(at) {
+        covering_keeps_the_weight(others, more.without(at), direction, camera)
+      }
+    } else {
+      covering_keeps_the_weight(others, more, direction, camera)
+    }
+  }
+}
+
+// Neither the frames' order nor frames that missed the point matter, and more frames never hurt.
+pub proof fn covering_keeps_a_goal_met(
+  goal: Goal,
+  frames: [Frame],
+  more: [Frame],
+  direction: Vector,
+  camera: Camera,
+) {
+  require is_covered(frames, more, direction, camera)
+  claim if goal.is_met_by(frames, direction, camera) { goal.is_met_by(more, direction, camera) }
+
+  covering_keeps_the_weight(frames, more, direction, camera)
+  prove every frame in frames {
+    if frame.saw(direction, camera) {
+      any other in more { identical(other, frame) }
+    }
+  }
+
+  pigeonhole(
+    nights_seen(frames, direction, camera),
+    night => night,
+    nights_seen(more, direction, camera),
+  )
 }
