@@ -1,6 +1,8 @@
 // The HEALPix equal-area grid (Górski et al. 2005). The sky has twelve faces, and each is cut into
 // nside × nside tiles. Doubling nside splits every tile in four. A tile at the survey's own nside
 // is called a cell.
+part proofs/grid
+
 import math { pi }
 import ./sky { Position }
 
@@ -12,8 +14,47 @@ pub type Nside = Int where 1 <= it <= max_nside
 // Faces 0 to 3 meet at the north pole, 4 to 7 lie on the equator, and 8 to 11 meet at the south
 // pole. From a face's southern corner, x runs northeast and y runs northwest.
 pub data Tile { nside: Nside, face: Int, x: Int, y: Int }
+  where 0 <= face < 12, 0 <= x < nside, 0 <= y < nside
+
+// Whether a tile of a finer grid, or of the same one, is part of this one.
+pub spec fn Tile.holds(self, part: Tile) -> Bool {
+  factor = part.nside / @nside
+  part.nside % @nside == 0
+    and part.face == @face
+    and part.x / factor == @x
+    and part.y / factor == @y
+}
+
+// The whole sky, with each cell listed once.
+pub spec fn cells(nside: Nside) -> [Tile] {
+  claim result.size == 12 * nside * nside
+  claim every cell: Tile { result.count_of(cell) == Int(cell.nside == nside) }
+
+  all = range_list(0, 12 * nside * nside).map(at => numbered_cell(nside, at))
+  prove every cell: Tile { all.count_of(cell) == Int(cell.nside == nside) } by {
+    if cell.nside == nside {
+      spec number = (cell.face * nside + cell.y) * nside + cell.x
+      prove 0 <= number < all.size
+      prove every at, other in all { (other == cell) == (at == number) } by {
+        has_one_number(cell, at)
+      }
+
+      only_match(all, number, other => other == cell)
+    }
+  }
+
+  all
+}
+
+spec fn numbered_cell(nside: Nside, at: Int) -> Tile {
+  if at < 0 { return Tile { nside, face: 0, x: 0, y: 0 } }
+  Tile { nside, face: at / nside / nside % 12, x: at % nside, y: at / nside % nside }
+}
 
 pub fn faces() -> List<Tile> {
+  claim every face in result { face.nside == 1 }
+  claim every cell: Tile { result.count(face => face.holds(cell)) == 1 }
+
   List.filled_by(12, face => Tile { nside: 1, face, x: 0, y: 0 })
 }
 
@@ -22,12 +63,31 @@ pub fn cell_area(nside: Nside) -> F64 { 360.0 * 360.0 / pi / F64(12 * nside * ns
 
 // The tiles that this one is made of, on a grid that's `factor` times finer.
 pub fn Tile.split(self, factor: Nside) -> List<Tile> {
-  List.filled_by(factor * factor, at => Tile {
+  claim every part in result { part.nside == @nside * factor }
+
+  // No cell is lost or repeated.
+  claim every cell: Tile {
+    if cell.nside % (@nside * factor) == 0 {
+      result.count(part => part.holds(cell)) == Int(@holds(cell))
+    }
+  }
+
+  parts = List.filled_by(factor * factor, at => Tile {
     nside: @nside * factor,
     face: @face,
     x: @x * factor + at % factor,
     y: @y * factor + at / factor,
   })
+
+  prove every cell: Tile {
+    if cell.nside % (@nside * factor) == 0 {
+      parts.count(part => part.holds(cell)) == Int(@holds(cell))
+    }
+  } by {
+    parts_share_out_cells(self, factor, parts, cell)
+  }
+
+  parts
 }
 
 // No part of the tile is further than this from its center, in radians. The most stretched tiles
