@@ -53,6 +53,21 @@ fn Lack.merge(edit self, other: Lack) {
 // A cell was finished in one of the plan's seasons, or has a Lack for each of its filters.
 pub type Outcome = finished(season: Int) | unfinished(lacks: List<Lack>)
 
+// The counts of cells that the claims follow from a single cell to the summary.
+pub type Figure = promised | unfinished | finished_in(season: Int) | short_in(filter: Int)
+
+// What one cell adds to a figure.
+pub spec fn Outcome.count(self, figure: Figure) -> Int {
+  match figure {
+    :promised => 1
+    :unfinished => Int(self is :unfinished(_))
+    :finished_in(season) => Int(self is :finished(found) and found == season)
+    :short_in(filter) => if self is :unfinished(lacks) { short_in(filter, lacks) } else { 0 }
+  }
+}
+
+spec fn short_in(filter: Int, lacks: [Lack]) -> Int { lacks.get(filter)?.short else 0 }
+
 pub fn lacks_of(stacks: [Stack], bands: [Band]) -> List<Lack> {
   List.filled_by(bands.size, at => Lack.of(stacks[at], bands[at].goal))
 }
@@ -65,7 +80,18 @@ pub type Tally {
 }
   claim @cells == @unfinished + @finished_by_season.sum()
 
+pub spec fn Tally.count(self, figure: Figure) -> Int {
+  match figure {
+    :promised => @cells
+    :unfinished => @unfinished
+    :finished_in(season) => @finished_by_season.get(season) else 0
+    :short_in(filter) => short_in(filter, @lacks)
+  }
+}
+
 pub fn Tally.new(seasons: Size, filters: Size) -> Tally {
+  claim every figure: Figure { result.count(figure) == 0 }
+
   Tally {
     cells: 0,
     unfinished: 0,
@@ -79,6 +105,9 @@ pub fn Tally.finished(self) -> Int { @cells - @unfinished }
 pub fn Tally.add(edit self, outcome: Outcome) {
   claim @cells == old @cells + 1
   claim @unfinished == old @unfinished + Int(outcome is :unfinished(_))
+  claim every figure: Figure {
+    @count(figure) == (old self).count(figure) + outcome.count(figure)
+  }
 
   @cells += 1
   match outcome {
@@ -92,6 +121,9 @@ pub fn Tally.add(edit self, outcome: Outcome) {
 
 pub fn Tally.merge(edit self, other: Tally) {
   claim @cells == old @cells + other.cells and @unfinished == old @unfinished + other.unfinished
+  claim every figure: Figure {
+    @count(figure) == (old self).count(figure) + other.count(figure)
+  }
 
   @cells += other.cells
   @unfinished += other.unfinished
