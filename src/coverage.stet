@@ -3,13 +3,18 @@
 // It works down from HEALPix's twelve faces, splitting each tile in four and keeping only the
 // frames and regions that may reach it. So no map of the sky is ever held, unpromised sky costs
 // almost nothing, and neither the poles nor right ascension 0 is a special case.
+part proofs/coverage
+
 import parallel
 import ./camera { Camera }
+import ./census { Scope, Survey }
+import ./exposures { Exposures }
 import ./grid { Tile }
 import ./plan { Plan }
+import ./selection
 import ./sky { Vector }
-import ./stacking { Band }
-import ./tally { Outcome, Tally }
+import ./stacking { Band, Frame }
+import ./tally { Figure, Outcome, Tally }
 
 // A tile that's this many cells across is measured a cell at a time.
 const smallest_tile = 8
@@ -19,59 +24,253 @@ pub data Coverage {
   by_region: Map<Int, Tally>,  // By position in the plan. A region with no cells is left out.
 }
 
+pub spec fn Coverage.count(self, scope: Scope, figure: Figure) -> Int {
+  opaque
+  match scope {
+    :whole => @whole.count(figure)
+    :region(at) => if @by_region.get(at) is some(counted) { counted.count(figure) } else { 0 }
+  }
+}
+
 fn empty_tally(plan: Plan) -> Tally { Tally.new(plan.seasons.size, plan.filters.size) }
 
 fn Coverage.empty(plan: Plan) -> Coverage {
+  claim every scope: Scope {
+    every figure: Figure { result.count(scope, figure) == 0 }
+  }
+
   Coverage { whole: empty_tally(plan), by_region: Map() }
 }
 
-// What stays the same from tile to tile.
-type Sweep { plan: read Plan, camera: read Camera, field_radius: F64 }
+// Adds a cell to the whole, and to each region that promised it.
+fn Coverage.add(edit self, outcome: Outcome, promised_by: [Int], plan: Plan) {
+  claim every scope: Scope {
+    every figure: Figure {
+      @count(scope, figure)
+        == (old self).count(scope, figure)
+          + outcome.count(figure) * if scope is :region(at) { promised_by.count_of(at) } else { 1 }
+    }
+  }
 
-pub fn measure(plan: Plan, camera: Camera, bands: [Band]) -> Coverage {
-  sweep = Sweep { plan, camera, field_radius: camera.field_radius() }
-  sweep.measure_tiles(grid.faces(), List.filled_by(plan.regions.size, at => at), bands)
+  @whole.add(outcome)
+  for done, region in promised_by {
+    invariant every at: Int {
+      every figure: Figure {
+        @count(:region(at), figure)
+          == (old self).count(:region(at), figure)
+            + outcome.count(figure) * promised_by[..done].count_of(at)
+      }
+    }
+
+    @by_region.get_or_insert_by(region, () => empty_tally(plan)).add(outcome)
+  }
+}
+
+fn Coverage.merge(edit self, other: Coverage, plan: Plan) {
+  claim every scope: Scope {
+    every figure: Figure {
+      @count(scope, figure) == (old self).count(scope, figure) + other.count(scope, figure)
+    }
+  }
+
+  @whole.merge(other.whole)
+  for region, counted in other.by_region {
+    invariant every at: Int {
+      every figure: Figure {
+        @count(:region(at), figure)
+          == (old self).count(:region(at), figure)
+            + if _rest.has(at) { 0 } else { other.count(:region(at), figure) }
+      }
+    }
+
+    @by_region.get_or_insert_by(region, () => empty_tally(plan)).merge(counted)
+  }
+}
+
+// What stays the same from tile to tile.
+type Sweep { plan: read Plan, camera: read Camera, field_radius: F64, logged: ProofOnly<Exposures> }
+
+// Only the claims read `logged`, which has the exposures that the bands were selected from.
+pub fn measure(
+  plan: Plan,
+  camera: Camera,
+  bands: [Band],
+  logged: ProofOnly<Exposures>,
+) -> Coverage {
+  spec survey = Survey { plan, camera, exposures: logged.by_id.values() }
+  claim if plan.is_valid()
+      and selection.are_bands_for(bands, survey.exposures, plan)
+      and survey.has_sound_geometry(camera.field_radius()) {
+    every scope: Scope {
+      every figure: Figure { result.count(scope, figure) == survey.count(scope, figure) }
+    }
+  }
+
+  sweep = Sweep { plan, camera, field_radius: camera.field_radius(), logged }
+  (faces, regions) = (grid.faces(), List.filled_by(plan.regions.size, at => at))
+  prove identical(sweep.survey(), survey)
+  proof sweep.starts_ready(faces, regions, bands)
+  proof sweep.faces_add_up(faces)
+  sweep.measure_tiles(faces, regions, bands)
 }
 
 fn Sweep.measure_tiles(self, tiles: [Tile], regions: [Int], bands: [Band]) -> Coverage {
-  var total = Coverage.empty(@plan)
-  for part in parallel.map(tiles, tile => @measure_tile(tile, regions, bands)) {
-    total.whole.merge(part.whole)
-    for region, counted in part.by_region {
-      total.by_region.get_or_insert_by(region, () => empty_tally(@plan)).merge(counted)
+  claim if every tile in tiles { @is_ready_for(tile, regions, bands) } {
+    every scope: Scope {
+      every figure: Figure {
+        result.count(scope, figure) == tiles.sum(tile => @count_in(tile, scope, figure))
+      }
     }
+  }
+
+  var total = Coverage.empty(@plan)
+  parts = parallel.map(tiles, tile => @measure_tile(tile, regions, bands))
+  prove parts.size == tiles.size
+  prove every at, part in parts {
+    if @is_ready_for(tiles[at], regions, bands) {
+      every scope: Scope {
+        every figure: Figure {
+          part.count(scope, figure) == @count_in(tiles[at], scope, figure)
+        }
+      }
+    }
+  }
+
+  for at, part in parts {
+    invariant if every tile in tiles { @is_ready_for(tile, regions, bands) } {
+      every scope: Scope {
+        every figure: Figure {
+          total.count(scope, figure) == tiles[..at].sum(tile => @count_in(tile, scope, figure))
+        }
+      }
+    }
+
+    prove if every tile in tiles { @is_ready_for(tile, regions, bands) } {
+      every scope: Scope {
+        every figure: Figure {
+          part.count(scope, figure) == @count_in(tiles[at], scope, figure)
+        }
+      }
+    }
+
+    total.merge(part, @plan)
   }
 
   total
 }
 
+// Whether halving the tile's sides again and again ends at single cells.
+fn Sweep.can_halve(self, tile: Tile) -> Bool {
+  across = @plan.nside / tile.nside
+  @plan.nside % tile.nside == 0 and (across & (across - 1)) == 0
+}
+
 fn Sweep.measure_tile(self, tile: Tile, regions: [Int], bands: [Band]) -> Coverage {
+  require @can_halve(tile)
+  claim if @is_ready_for(tile, regions, bands) {
+    every scope: Scope {
+      every figure: Figure {
+        result.count(scope, figure) == @count_in(tile, scope, figure)
+      }
+    }
+  }
+
   center = tile.center()
   near_regions =
     regions.filter(at => @plan.regions[at].may_be_near(center, tile.radius().to_degrees()))
-  if near_regions.is_empty() { return Coverage.empty(@plan) }
+  prove if @is_ready_for(tile, regions, bands) {
+    every cell in @cells() {
+      if tile.holds(cell) { @has_regions_for(cell, near_regions) }
+    }
+  }
+
+  if near_regions.is_empty() {
+    proof @unpromised_tile_is_empty(tile, near_regions)
+    return Coverage.empty(@plan)
+  }
 
   near_bands = bands.map(band => band.near(center.direction(), tile.radius() + @field_radius))
+  prove every cell in @cells() {
+    if @is_ready_for(tile, regions, bands) and tile.holds(cell) {
+      @has_frames_for(cell.center().direction(), near_bands)
+    }
+  } by {
+    @near_bands_keep_their_frames(tile, cell, bands, near_bands)
+  }
+
   cells_across = @plan.nside / tile.nside
   if cells_across <= smallest_tile {
-    @measure_cells(tile.split(cells_across), near_regions, near_bands)
+    cells = tile.split(cells_across)
+    proof @parts_add_up(tile, cells)
+    proof @cells_count_themselves(cells)
+    @measure_cells(cells, near_regions, near_bands)
   } else {
-    @measure_tiles(tile.split(2), near_regions, near_bands)
+    quarters = tile.split(2)
+    proof @halves_evenly(tile, quarters)
+    proof @parts_add_up(tile, quarters)
+    @measure_tiles(quarters, near_regions, near_bands)
   }
 }
 
 fn Sweep.measure_cells(self, cells: [Tile], regions: [Int], bands: [Band]) -> Coverage {
+  spec is_ready = @plan.is_valid() and every cell in cells {
+    @has_regions_for(cell, regions) and @has_frames_for(cell.center().direction(), bands)
+  }
+
+  claim if is_ready {
+    every scope: Scope {
+      every figure: Figure {
+        result.count(scope, figure) == cells.count(cell => @survey().counts(scope, figure, cell))
+      }
+    }
+  }
+
   var total = Coverage.empty(@plan)
-  for cell in cells {
+  for done, cell in cells {
+    invariant if is_ready {
+      every scope: Scope {
+        every figure: Figure {
+          total.count(scope, figure)
+            == cells[..done].count(one => @survey().counts(scope, figure, one))
+        }
+      }
+    }
+
     center = cell.center()
     promised_by = regions.filter(at => @plan.regions[at].contains(center))
+    prove if is_ready {
+      every at: Int {
+        promised_by.count_of(at) == Int(@survey().promises(:region(at), cell))
+      }
+    }
+
+    prove if is_ready {
+      promised_by.is_empty() == not @survey().promises(:whole, cell)
+    }
+
+    prove if is_ready and promised_by.is_empty() {
+      every scope: Scope {
+        every figure: Figure { not @survey().counts(scope, figure, cell) }
+      }
+    }
+
     if promised_by.is_empty() { continue }
 
     outcome = @outcome_at(center.direction(), bands)
-    total.whole.add(outcome)
-    for region in promised_by {
-      total.by_region.get_or_insert_by(region, () => empty_tally(@plan)).add(outcome)
+    prove if is_ready {
+      every scope: Scope {
+        every figure: Figure {
+          Int(@survey().counts(scope, figure, cell))
+            == if scope is :region(at) and promised_by.count_of(at) == 0 {
+              0
+            } else {
+              outcome.count(figure)
+            }
+        }
+      }
     }
+
+    total.add(outcome, promised_by, @plan)
   }
 
   total
@@ -80,8 +279,43 @@ fn Sweep.measure_cells(self, cells: [Tile], regions: [Int], bands: [Band]) -> Co
 fn Sweep.outcome_at(self, direction: Vector, bands: [Band]) -> Outcome {
   // A cell is finished exactly when every filter has both its depth and its separate nights.
   claim (result is :finished(_)) == every band in bands { band.is_met_at(direction, @camera) }
+  spec is_ready = @plan.is_valid() and @has_frames_for(direction, bands)
+  claim if is_ready {
+    every figure: Figure {
+      result.count(figure) == Int(@survey().is_in(figure, direction))
+    }
+  }
 
   stacks = bands.map(band => band.stack_at(direction, @camera))
+  spec survey = @survey()
+  prove every at, filter in @plan.filters {
+    if is_ready {
+      (stacks[at].met_on is not none) == survey.is_enough(filter, survey.frames(filter), direction)
+        and every night: Int {
+          (stacks[at].met_on is some(met) and met < night) == survey.is_enough(
+            filter,
+            stacking.taken_before(night, survey.frames(filter)),
+            direction,
+          )
+        }
+    }
+  } by {
+    stacking.alike_frames_meet_the_same_goals(
+      bands[at].goal,
+      bands[at].frames,
+      survey.frames(filter),
+      direction,
+      @camera,
+    )
+  }
+
   night = stacking.finished_on(stacks) else return :unfinished(tally.lacks_of(stacks, bands))
+  prove if is_ready { survey.is_finished(direction) }
+  prove if is_ready {
+    every later: Int {
+      survey.was_finished_before(later, direction) == (night < later)
+    }
+  }
+
   :finished(@plan.season_of(night) else panic("a frame from before the first season is refused"))
 }

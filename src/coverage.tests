@@ -25,7 +25,12 @@ fn plan_of(nside: Int, shapes: [Str]) -> Plan {
 fn measure_one(nside: Int, shapes: [Str], sensors: Str, pointing: Pointing) -> Coverage {
   band =
     Band.new(Goal { weight: 1, nights: 1 }, [Frame { axes: pointing.axes(), night: 0, weight: 1 }])
-  measure(plan_of(nside, shapes), camera.parse("x,y,width,height,status\n{sensors}"), [band])
+  measure(
+    plan_of(nside, shapes),
+    camera.parse("x,y,width,height,status\n{sensors}"),
+    [band],
+    proof_only(Exposures.new()),
+  )
 }
 
 test "a cell in two regions counts in each, but only once in the whole" {
@@ -87,7 +92,7 @@ test "the sweep counts what trying every frame on every cell does" (seed: u32, o
     .map(cell => cell.center())
     .filter(center => promised.regions[0].contains(center))
   seen = centers.count(center => band.stack_at(center.direction(), layout).nights > 0)
-  found = measure(promised, layout, [band]).whole
+  found = measure(promised, layout, [band], proof_only(Exposures.new())).whole
   expect 0 < seen < centers.size
   expect (found.cells, found.finished()) == (centers.size, seen)
 }

@@ -21,19 +21,31 @@ const shallowest_weight = 1e6
 
 // Every other weight is one of these times a power of ten. That keeps ties exact, so ten exposures
 // of 23 reach 24.25 and don't miss it by a rounding error.
-const first_decade: List<Int> = List.filled_by(millimags_per_decade, step => {
+type SevenDigits = Int where 1_000_000 <= it <= 9_999_999
+
+const first_decade: List<SevenDigits> = List.filled_by(millimags_per_decade, step => {
   weight = shallowest_weight * F64(10).pow(F64(step) / F64(millimags_per_decade))
-  weight.round().to_int() else panic("the weight has seven digits")
+  weight.round().to_int(1_000_000, 9_999_999) else panic("the weight has seven digits")
 })
 
 pub fn millimag(magnitude: Magnitude) -> Millimag {
+  claim never panics
+  claim (F64(result) - magnitude * 1000.0).abs() <= 0.5001
+
   (magnitude * 1000.0).round().to_int(shallowest, deepest) else panic("the two ranges agree")
 }
 
 pub fn weight_of(depth: Millimag) -> Weight {
+  claim never panics
+
   steps = depth - shallowest
   var weight = i128(first_decade[steps % millimags_per_decade])
-  for _ in 0..steps / millimags_per_decade { weight *= 10 }
+  for decades in 0..steps / millimags_per_decade {
+    invariant 0 < weight < 1 << (24 + 4 * decades)
+
+    weight *= 10
+  }
+
   weight
 }
 

@@ -29,12 +29,13 @@ fn goal_of(filter: Filter) -> Goal {
 }
 
 fn judge(exposure: Exposure, plan: Plan) -> Verdict {
-  proved require plan.is_valid()
-  claim every at, filter in plan.filters {
-    if result is :counted(chosen, frame) and chosen == at {
-      frame_for(filter, exposure, plan.longitude) is some(expected) and identical(frame, expected)
-    } else {
-      frame_for(filter, exposure, plan.longitude) is none
+  claim if plan.is_valid() {
+    every at, filter in plan.filters {
+      if result is :counted(chosen, frame) and chosen == at {
+        frame_for(filter, exposure, plan.longitude) is some(expected) and identical(frame, expected)
+      } else {
+        frame_for(filter, exposure, plan.longitude) is none
+      }
     }
   }
 
@@ -70,22 +71,22 @@ pub spec fn frames_for(filter: Filter, exposures: [Exposure], plan: Plan) -> [Fr
   exposures.filter_map(exposure => frame_for(filter, exposure, plan.longitude))
 }
 
-pub spec fn is_goal_of(filter: Filter, goal: Goal) -> Bool {
-  goal.nights == filter.nights and goal.weight == depth.weight_of(depth.millimag(filter.depth))
+// What the plan asks of a filter. The claims check `goal_of` against this.
+pub spec fn goal_for(filter: Filter) -> Goal {
+  Goal { weight: depth.weight_of(depth.millimag(filter.depth)), nights: filter.nights }
+}
+
+// Each band asks for just what the plan does, and has one frame for each exposure that counts.
+pub spec fn are_bands_for(bands: [Band], exposures: [Exposure], plan: Plan) -> Bool {
+  bands.size == plan.filters.size and every at, filter in plan.filters {
+    goal_for(filter) == bands[at].goal
+      and is_permutation(bands[at].frames, frames_for(filter, exposures, plan))
+  }
 }
 
 pub fn select(exposures: Exposures, plan: Plan) -> Selection {
-  proved require plan.is_valid()
-
-  // Each band asks for just what the plan does, and has one frame for each exposure that counts.
-  claim if succeeds {
-    result.bands.size == plan.filters.size and every at, filter in plan.filters {
-      is_goal_of(filter, result.bands[at].goal)
-        and is_permutation(
-          result.bands[at].frames,
-          frames_for(filter, exposures.by_id.values(), plan),
-        )
-    }
+  claim if succeeds and plan.is_valid() {
+    are_bands_for(result.bands, exposures.by_id.values(), plan)
   }
 
   // Each id gives one frame or is set aside, however many copies it has.
@@ -100,11 +101,13 @@ pub fn select(exposures: Exposures, plan: Plan) -> Selection {
   var counts = Counts { counted_by_season: List.filled(plan.seasons.size, 0) }
   for id, exposure in exposures.by_id {
     invariant frames.size == plan.filters.size
-    invariant every at, filter in plan.filters {
-      identical(
-        frames[at][..],
-        frames_for(filter, exposures.by_id.values()[..exposures.by_id.size - _rest.size()], plan),
-      )
+    invariant if plan.is_valid() {
+      every at, filter in plan.filters {
+        identical(
+          frames[at][..],
+          frames_for(filter, exposures.by_id.values()[..exposures.by_id.size - _rest.size()], plan),
+        )
+      }
     }
 
     counts.extra_copies += exposure.copies.size - 1
@@ -127,7 +130,7 @@ fn bands_of(filters: [Filter], frames: [List<Frame>]) -> List<Band> {
   require filters.size == frames.size
   claim result.sum(band => band.frames.size) == frames.sum(listed => listed.size)
   claim result.size == filters.size and every at, band in result {
-    is_goal_of(filters[at], band.goal) and is_permutation(band.frames, frames[at])
+    goal_for(filters[at]) == band.goal and is_permutation(band.frames, frames[at])
   }
 
   var bands = List<Band>()

@@ -30,6 +30,16 @@ pub fn Band.new(goal: Goal, take frames: List<Frame>) -> Band {
 
 // Keeps just the frames that point within `chord` of a direction.
 pub fn Band.near(self, direction: Vector, chord: F64) -> Band {
+  claim result.goal == @goal
+  claim every frame: Frame {
+    result.frames.count_of(frame)
+      == if sky.are_within(frame.axes.optical, direction, chord) {
+        @frames.count_of(frame)
+      } else {
+        0
+      }
+  }
+
   frames = @frames.filter(frame => sky.are_within(frame.axes.optical, direction, chord))
   Band { goal: @goal, frames }
 }
@@ -174,6 +184,48 @@ spec fn nights_seen(frames: [Frame], direction: Vector, camera: Camera) -> [Nigh
 pub spec fn is_covered(frames: [Frame], more: [Frame], direction: Vector, camera: Camera) -> Bool {
   every frame in frames {
     if frame.saw(direction, camera) { frames.count_of(frame) <= more.count_of(frame) }
+  }
+}
+
+// Whether the two lists differ only in their order, and in frames that missed the point.
+pub spec fn are_alike(a: [Frame], b: [Frame], direction: Vector, camera: Camera) -> Bool {
+  is_covered(a, b, direction, camera) and is_covered(b, a, direction, camera)
+}
+
+pub proof fn alike_frames_meet_the_same_goals(
+  goal: Goal,
+  a: [Frame],
+  b: [Frame],
+  direction: Vector,
+  camera: Camera,
+) {
+  require are_alike(a, b, direction, camera)
+  claim goal.is_met_by(a, direction, camera) == goal.is_met_by(b, direction, camera)
+  claim every night: Night {
+    goal.is_met_by(taken_before(night, a), direction, camera)
+      == goal.is_met_by(taken_before(night, b), direction, camera)
+  }
+
+  covering_keeps_a_goal_met(goal, a, b, direction, camera)
+  covering_keeps_a_goal_met(goal, b, a, direction, camera)
+  prove every night: Night {
+    goal.is_met_by(taken_before(night, a), direction, camera)
+      == goal.is_met_by(taken_before(night, b), direction, camera)
+  } by {
+    covering_keeps_a_goal_met(
+      goal,
+      taken_before(night, a),
+      taken_before(night, b),
+      direction,
+      camera,
+    )
+    covering_keeps_a_goal_met(
+      goal,
+      taken_before(night, b),
+      taken_before(night, a),
+      direction,
+      camera,
+    )
   }
 }
 

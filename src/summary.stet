@@ -1,6 +1,7 @@
 // Everything that the report says. Areas are counts of cells, so they add up exactly.
 import json { Json }
 import ./camera { Camera }
+import ./census
 import ./coverage
 import ./exposures { Exposures }
 import ./grid
@@ -49,9 +50,13 @@ pub data FilterLack {
 
 pub fn summarize(plan: Plan, camera: Camera, exposures: Exposures) -> Summary {
   proved require plan.is_valid()
+  spec survey = census.Survey { plan, camera, exposures: exposures.by_id.values() }
+  claim if succeeds and survey.has_sound_geometry(camera.field_radius()) {
+    result.promised == survey.count(:whole, :promised)
+  }
 
   selected = selection.select(exposures, plan)
-  found = coverage.measure(plan, camera, selected.bands)
+  found = coverage.measure(plan, camera, selected.bands, proof_only(exposures))
 
   var regions = List<RegionProgress>()
   for at, region in plan.regions {
