@@ -98,6 +98,7 @@ pub fn measure(
   logged: ProofOnly<Exposures>,
 ) -> Coverage {
   spec survey = Survey { plan, camera, exposures: logged.by_id.values() }
+  claim result.whole.finished_by_season.size == plan.seasons.size
   claim if plan.is_valid()
       and selection.are_bands_for(bands, survey.exposures, plan)
       and survey.has_sound_geometry(camera.field_radius()) {
@@ -115,6 +116,7 @@ pub fn measure(
 }
 
 fn Sweep.measure_tiles(self, tiles: [Tile], regions: [Int], bands: [Band]) -> Coverage {
+  claim result.whole.finished_by_season.size == @plan.seasons.size
   claim if every tile in tiles { @is_ready_for(tile, regions, bands) } {
     every scope: Scope {
       every figure: Figure {

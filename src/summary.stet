@@ -48,11 +48,52 @@ pub data FilterLack {
   most_nights_missing: Int,
 }
 
+spec fn RegionProgress.is_count_of(self, survey: census.Survey, region: Int) -> Bool {
+  @promised == survey.count(:region(region), :promised)
+    and @unfinished == survey.count(:region(region), :unfinished)
+}
+
 pub fn summarize(plan: Plan, camera: Camera, exposures: Exposures) -> Summary {
   proved require plan.is_valid()
   spec survey = census.Survey { plan, camera, exposures: exposures.by_id.values() }
-  claim if succeeds and survey.has_sound_geometry(camera.field_radius()) {
+  spec is_sound = survey.has_sound_geometry(camera.field_radius())
+  claim if succeeds and is_sound {
     result.promised == survey.count(:whole, :promised)
+      and result.promised - result.finished == survey.count(:whole, :unfinished)
+  }
+
+  claim if succeeds and is_sound {
+    result.filters.size == plan.filters.size and every at, filter in plan.filters {
+      result.filters[at].name == filter.name
+        and result.promised - result.filters[at].met == survey.count(:whole, :short_in(at))
+    }
+  }
+
+  claim if succeeds and is_sound {
+    result.seasons.size == plan.seasons.size and every at, season in plan.seasons {
+      result.seasons[at].name == season.name
+        and result.seasons[at].newly_finished == survey.count(:whole, :finished_in(at))
+    }
+  }
+
+  claim if succeeds and is_sound {
+    result.regions.size == plan.regions.size and every at, region in plan.regions {
+      any shown in result.regions { shown.name == region.name and shown.is_count_of(survey, at) }
+    }
+  }
+
+  // The seasons add up, row by row, to the headline, and the region with most left comes first.
+  claim if succeeds {
+    result.seasons.sum(season => season.newly_finished) == result.finished
+      and every at, season in result.seasons {
+        season.finished == result.seasons[..at + 1].sum(so_far => so_far.newly_finished)
+      }
+  }
+
+  claim if succeeds {
+    every at in 1..result.regions.size {
+      result.regions[at - 1].unfinished >= result.regions[at].unfinished
+    }
   }
 
   selected = selection.select(exposures, plan)
@@ -60,6 +101,12 @@ pub fn summarize(plan: Plan, camera: Camera, exposures: Exposures) -> Summary {
 
   var regions = List<RegionProgress>()
   for at, region in plan.regions {
+    invariant regions.size == at and every done, shown in regions {
+      shown.name == plan.regions[done].name
+        and shown.promised == found.count(:region(done), :promised)
+        and shown.unfinished == found.count(:region(done), :unfinished)
+    }
+
     // With nothing to fall short, such a region would be called finished.
     counted = found.by_region.get(at)
       else fail Invalid { message: "region {region.name} holds no cell at nside {plan.nside}" }
@@ -101,8 +148,9 @@ fn season_progress(plan: Plan, whole: Tally, counts: selection.Counts) -> List<S
   claim result.sum(season => season.newly_finished) == whole.cells - whole.unfinished
   claim result.size == whole.finished_by_season.size
   claim every at, season in result {
-    season.newly_finished == whole.finished_by_season[at]
-      and season.finished == whole.finished_by_season[..at + 1].sum()
+    season.name == plan.seasons[at].name
+      and season.newly_finished == whole.finished_by_season[at]
+      and season.finished == result[..at + 1].sum(so_far => so_far.newly_finished)
   }
 
   // The last row never disagrees with the headline.
