@@ -1,6 +1,10 @@
 // What the summary's figures mean, for its claims to use. They're counted here a cell at a time,
 // straight from the plan and the logs, with every exposure tried on every cell. None of it runs.
+part proofs/census
+
 import ./camera { Camera }
+import ./copies { Processing }
+import ./depth
 import ./exposures { Exposure }
 import ./grid { Tile }
 import ./nights { Night }

@@ -54,7 +54,7 @@ fn judge(exposure: Exposure, plan: Plan) -> Verdict {
 
 // The frame that an exposure gives to one filter, if any. Only claims call this. They check `judge`
 // against it, so the two must stay apart.
-fn frame_for(filter: Filter, exposure: Exposure, longitude: nights.Longitude) -> Frame? {
+pub fn frame_for(filter: Filter, exposure: Exposure, longitude: nights.Longitude) -> Frame? {
   Exposure { observation, copies: all_copies } = exposure
   if observation.filter != filter.name { return none }
 

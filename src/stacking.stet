@@ -1,4 +1,6 @@
 // Stacks the exposures that saw a point of sky, and decides whether it's finished.
+part proofs/stacking
+
 import ./camera { Camera }
 import ./depth { Weight }
 import ./nights { Night }
@@ -51,12 +53,12 @@ pub data Stack {
   met_on: Night? = none,  // The night on which it reached the goal.
 }
 
-spec fn total_weight(frames: [Frame], direction: Vector, camera: Camera) -> Int {
+pub spec fn total_weight(frames: [Frame], direction: Vector, camera: Camera) -> Int {
   frames.sum(frame => if frame.saw(direction, camera) { frame.weight } else { 0 })
 }
 
 // Counts the frames that saw the point on a night when no frame before them in the list did.
-spec fn separate_nights(frames: [Frame], direction: Vector, camera: Camera) -> Int {
+pub spec fn separate_nights(frames: [Frame], direction: Vector, camera: Camera) -> Int {
   last = frames.last() else return 0
   others = frames[..frames.size - 1]
   is_repeat = any other in others { other.night == last.night and other.saw(direction, camera) }
@@ -159,27 +161,6 @@ pub proof fn unseen_sky_is_never_finished(band: Band, direction: Vector, camera:
   claim band.stack_at(direction, camera).met_on is none
 }
 
-// The nights on which the point was seen, each listed once.
-spec fn nights_seen(frames: [Frame], direction: Vector, camera: Camera) -> [Night] {
-  claim result.size == separate_nights(frames, direction, camera)
-  claim result.all_distinct(night => night)
-  claim every night in result {
-    any frame in frames { frame.night == night and frame.saw(direction, camera) }
-  }
-
-  claim every frame in frames {
-    if frame.saw(direction, camera) { result.has(frame.night) }
-  }
-
-  last = frames.last() else return []
-  earlier = nights_seen(frames[..frames.size - 1], direction, camera)
-  if last.saw(direction, camera) and not earlier.has(last.night) {
-    earlier + [last.night]
-  } else {
-    earlier
-  }
-}
-
 // Whether each frame that saw the point is in `more` at least as often as it's in `frames`.
 pub spec fn is_covered(frames: [Frame], more: [Frame], direction: Vector, camera: Camera) -> Bool {
   every frame in frames {
@@ -190,90 +171,4 @@ pub spec fn is_covered(frames: [Frame], more: [Frame], direction: Vector, camera
 // Whether the two lists differ only in their order, and in frames that missed the point.
 pub spec fn are_alike(a: [Frame], b: [Frame], direction: Vector, camera: Camera) -> Bool {
   is_covered(a, b, direction, camera) and is_covered(b, a, direction, camera)
-}
-
-pub proof fn alike_frames_meet_the_same_goals(
-  goal: Goal,
-  a: [Frame],
-  b: [Frame],
-  direction: Vector,
-  camera: Camera,
-) {
-  require are_alike(a, b, direction, camera)
-  claim goal.is_met_by(a, direction, camera) == goal.is_met_by(b, direction, camera)
-  claim every night: Night {
-    goal.is_met_by(taken_before(night, a), direction, camera)
-      == goal.is_met_by(taken_before(night, b), direction, camera)
-  }
-
-  covering_keeps_a_goal_met(goal, a, b, direction, camera)
-  covering_keeps_a_goal_met(goal, b, a, direction, camera)
-  prove every night: Night {
-    goal.is_met_by(taken_before(night, a), direction, camera)
-      == goal.is_met_by(taken_before(night, b), direction, camera)
-  } by {
-    covering_keeps_a_goal_met(
-      goal,
-      taken_before(night, a),
-      taken_before(night, b),
-      direction,
-      camera,
-    )
-    covering_keeps_a_goal_met(
-      goal,
-      taken_before(night, b),
-      taken_before(night, a),
-      direction,
-      camera,
-    )
-  }
-}
-
-proof fn covering_keeps_the_weight(
-  frames: [Frame],
-  more: [Frame],
-  direction: Vector,
-  camera: Camera,
-) {
-  require is_covered(frames, more, direction, camera)
-  claim total_weight(frames, direction, camera) <= total_weight(more, direction, camera)
-  decreases frames.size
-
-  if frames.last() is some(last) {
-    others = frames[..frames.size - 1]
-    prove identical(frames, others + [last])
-    if last.saw(direction, camera) {
-      prove more.count_of(last) > 0
-      if more.find_where(frame => identical(frame, last)) is some(at) {
-        covering_keeps_the_weight(others, more.without(at), direction, camera)
-      }
-    } else {
-      covering_keeps_the_weight(others, more, direction, camera)
-    }
-  }
-}
-
-// Neither the frames' order nor frames that missed the point matter, and more frames never hurt.
-pub proof fn covering_keeps_a_goal_met(
-  goal: Goal,
-  frames: [Frame],
-  more: [Frame],
-  direction: Vector,
-  camera: Camera,
-) {
-  require is_covered(frames, more, direction, camera)
-  claim if goal.is_met_by(frames, direction, camera) { goal.is_met_by(more, direction, camera) }
-
-  covering_keeps_the_weight(frames, more, direction, camera)
-  prove every frame in frames {
-    if frame.saw(direction, camera) {
-      any other in more { identical(other, frame) }
-    }
-  }
-
-  pigeonhole(
-    nights_seen(frames, direction, camera),
-    night => night,
-    nights_seen(more, direction, camera),
-  )
 }
