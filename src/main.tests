@@ -54,3 +54,16 @@ test "a reader that goes away ends the tool with 141" with scenarios {
     expect process.wait_for_exit(1m) == 141
   })
 }
+
+test "the rows may be spread over any number of logs, in any order" with scenarios {
+  with_example(() => {
+    lines = log_text.lines()
+    var names = ""
+    for at in reverse 1..lines.size {
+      write_file("{at}.csv", "{lines[0]}\n{lines[at]}\n")
+      names.add(" {at}.csv")
+    }
+
+    expect run_command("{inputs}{names}") == CommandResult { stdout: report_text }
+  })
+}

@@ -16,5 +16,13 @@ test "$code" = 1
 test ! -s out
 grep -qF 'missing.csv: no such file or folder' err
 
+# A report that couldn't be written isn't a success. Not every system has a device that's always full.
+if [ -c /dev/full ]; then
+  code=0
+  skydepth "$example/exposures.csv" > /dev/full 2> err || code=$?
+  test "$code" = 3
+  grep -qF 'the output is incomplete' err
+fi
+
 "$PROGRAM" --help > out
 grep -q usage out
