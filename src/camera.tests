@@ -50,3 +50,10 @@ test "a bad layout is refused, with the reason" {
   )
   expect refusal(() => parse(header + rows)) == message
 }
+
+test "a sensor includes its low edges, and not its high ones" {
+  camera = parse(header + "a,0.5,0.5,1,1,live,")
+  (offset, is_on) = each((-1, false), (0, true), (999_999, true), (1_000_000, false))
+  expect camera.records(Point { x: offset, y: 500_000 }, 0) == is_on
+  expect camera.records(Point { x: 500_000, y: offset }, 0) == is_on
+}

@@ -57,3 +57,12 @@ test "a damaged log is read or refused, without a crash" (position: u16, new_byt
     log.utf8_lossy(),
   ])))
 }
+
+test "rows with different ids are different exposures, however alike they are" {
+  other = first.replace("e1", each("E1", "e01", "e1b"))
+  expect read([header + first + other]).by_id.size == 2
+}
+
+test "a filter's name is kept as it's written" {
+  expect read([header + first.replace(",g,", ",G,")]).by_id["e1"].observation.filter == "G"
+}

@@ -30,3 +30,8 @@ test "the opposite side of the sky isn't seen" {
 }
 
 expect Pointing.from_degrees(360.0, 5.0, -90.0) == Pointing.from_degrees(0.0, 5.0, 270.0)
+
+test "angles are rounded to the nearest millionth of a degree" {
+  expect Pointing.from_degrees(10.1234566, -20.7654324, 359.9999996)
+    == Pointing { ra: 10_123_457, dec: -20_765_432, rotation: 0 }
+}

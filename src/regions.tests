@@ -45,3 +45,16 @@ test "a region is as near as any point that it contains" (ra: u16, dec: u8) {
     expect region.may_be_near(position, position.degrees_from(inside) + 1e-9)
   }
 }
+
+test "a region is the union of all its shapes" {
+  var region = Region { name: "many", shapes: [] }
+  for at in 0..12 {
+    ra = 30.0 * F64(at) + 5.0
+    shape = if at % 2 == 0 { circle(ra, 0.0, 1.0) } else { box(ra - 1.0, ra + 1.0, -1.0, 1.0) }
+    region.shapes += shape.shapes
+  }
+
+  inside = Position { ra: 30.0 * F64(each(0..12)) + 5.0, dec: 0.0 }
+  expect region.contains(inside) and region.may_be_near(inside, 0.001)
+  expect not region.contains(Position { ..inside, ra: inside.ra + 2.0 })
+}

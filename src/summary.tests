@@ -47,3 +47,36 @@ test "a region that's too small for the grid is refused, and not called finished
     message: "region One holds no cell at nside 1",
   }
 }
+
+test "regions with the same area left keep the survey file's order" {
+  (first, second) = each(("One", "Two"), ("Two", "One"))
+  renamed = equator.replace("Two", "?").replace("One", first).replace("?", second)
+  found = summarize_rows(renamed, """
+    1,2026-02-01T23:00:00Z,90,0,0,g,accepted,24
+    2,2026-02-02T23:00:00Z,90,0,0,g,accepted,24
+    3,2026-02-02T23:05:00Z,90,0,0,r,accepted,23
+    """)
+  expect found.regions.map(region => (region.name, region.unfinished)) == [(first, 1), (second, 1)]
+}
+
+test "a cell needs every night that the plan asks for, however many that is" {
+  nights = each(1, 4, 30, 400)
+  demanding = equator.replace(`"nights": 2`, `"nights": ` + "{nights}")
+  var rows = "r,2026-02-01T23:00:00Z,0,0,0,r,accepted,23\n"
+  for night in 0..nights {
+    if night == nights - 1 { expect summarize_rows(demanding, rows).finished == 0 }
+    rows.add("{night},{Moment.from_seconds(1_800_000_000 + night * 86_400)},0,0,0,g,accepted,30\n")
+  }
+
+  expect summarize_rows(demanding, rows).finished == 1
+}
+
+test "ten exposures that are exactly deep enough finish a cell, and a thousandth less doesn't" {
+  (depth, finished) = each(("22.75", 1), ("22.7496", 1), ("22.749", 0))
+  var rows = "r,2026-02-01T23:00:00Z,0,0,0,r,accepted,23\n"
+  for day in 10..20 {
+    rows.add("{day},2026-02-{day}T23:00:00Z,0,0,0,g,accepted,{depth}\n")
+  }
+
+  expect summarize_rows(equator, rows).finished == finished
+}
