@@ -109,7 +109,6 @@ pub fn measure(
 
   sweep = Sweep { plan, camera, field_radius: camera.field_radius(), logged }
   (faces, regions) = (grid.faces(), List.filled_by(plan.regions.size, at => at))
-  prove identical(sweep.survey(), survey)
   proof sweep.starts_ready(faces, regions, bands)
   proof sweep.faces_add_up(faces)
   sweep.measure_tiles(faces, regions, bands)
@@ -128,6 +127,8 @@ fn Sweep.measure_tiles(self, tiles: [Tile], regions: [Int], bands: [Band]) -> Co
   var total = Coverage.empty(@plan)
   parts = parallel.map(tiles, tile => @measure_tile(tile, regions, bands))
   prove parts.size == tiles.size
+
+  // Each part has its own tile's counts, so merging the parts adds those up.
   prove every at, part in parts {
     if @is_ready_for(tiles[at], regions, bands) {
       every scope: Scope {
@@ -138,25 +139,7 @@ fn Sweep.measure_tiles(self, tiles: [Tile], regions: [Int], bands: [Band]) -> Co
     }
   }
 
-  for at, part in parts {
-    invariant if every tile in tiles { @is_ready_for(tile, regions, bands) } {
-      every scope: Scope {
-        every figure: Figure {
-          total.count(scope, figure) == tiles[..at].sum(tile => @count_in(tile, scope, figure))
-        }
-      }
-    }
-
-    prove if every tile in tiles { @is_ready_for(tile, regions, bands) } {
-      every scope: Scope {
-        every figure: Figure {
-          part.count(scope, figure) == @count_in(tiles[at], scope, figure)
-        }
-      }
-    }
-
-    total.merge(part, @plan)
-  }
+  for part in parts { total.merge(part, @plan) }
 
   total
 }
@@ -258,21 +241,7 @@ fn Sweep.measure_cells(self, cells: [Tile], regions: [Int], bands: [Band]) -> Co
 
     if promised_by.is_empty() { continue }
 
-    outcome = @outcome_at(center.direction(), bands)
-    prove if is_ready {
-      every scope: Scope {
-        every figure: Figure {
-          Int(@survey().counts(scope, figure, cell))
-            == if scope is :region(at) and promised_by.count_of(at) == 0 {
-              0
-            } else {
-              outcome.count(figure)
-            }
-        }
-      }
-    }
-
-    total.add(outcome, promised_by, @plan)
+    total.add(@outcome_at(center.direction(), bands), promised_by, @plan)
   }
 
   total

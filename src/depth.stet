@@ -61,6 +61,7 @@ pub proof fn deeper_never_weighs_less(shallow: Millimag, deep: Millimag) {
   require shallow <= deep
   claim weight_of(shallow) <= weight_of(deep)
 
+  // A higher decade outweighs anything in a lower one, and within a decade the table is in order.
   spec low = (shallow - shallowest) / millimags_per_decade
   spec high = (deep - shallowest) / millimags_per_decade
   if low < high {

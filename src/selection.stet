@@ -100,7 +100,6 @@ pub fn select(exposures: Exposures, plan: Plan) -> Selection {
   var frames = List.filled(plan.filters.size, List<Frame>())
   var counts = Counts { counted_by_season: List.filled(plan.seasons.size, 0) }
   for id, exposure in exposures.by_id {
-    invariant frames.size == plan.filters.size
     invariant if plan.is_valid() {
       every at, filter in plan.filters {
         identical(

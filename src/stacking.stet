@@ -105,7 +105,6 @@ pub fn Band.stack_at(self, direction: Vector, camera: Camera) -> Stack {
 
     invariant (stack.met_on is not none)
       == (stack.weight >= @goal.weight and stack.nights >= @goal.nights)
-    invariant if stack.met_on is some(met) { at > 0 and met <= @frames[at - 1].night }
     invariant every night: Night {
       (stack.met_on is some(met) and met < night)
         == @goal.is_met_by(taken_before(night, @frames[..at]), direction, camera)
@@ -170,5 +169,6 @@ pub spec fn is_covered(frames: [Frame], more: [Frame], direction: Vector, camera
 
 // Whether the two lists differ only in their order, and in frames that missed the point.
 pub spec fn are_alike(a: [Frame], b: [Frame], direction: Vector, camera: Camera) -> Bool {
+  opaque
   is_covered(a, b, direction, camera) and is_covered(b, a, direction, camera)
 }

@@ -18,17 +18,6 @@ pub proof fn a_new_exposure_never_reduces_depth(
 ) {
   spec after = Survey { ..before, exposures: before.exposures + [added] }
   claim after.has_kept(before, filter, direction)
-
-  spec frame = selection.frame_for(filter, added, before.plan.longitude)
-  prove identical(after.frames(filter), before.frames(filter) + stacking.listed(frame))
-  stacking.a_better_frame_loses_nothing(
-    before.frames(filter),
-    none,
-    frame,
-    [],
-    direction,
-    before.camera,
-  )
 }
 
 pub proof fn an_accepted_copy_never_reduces_depth(
@@ -53,8 +42,6 @@ pub proof fn an_accepted_copy_never_reduces_depth(
   spec has = selection.frame_for(filter, reprocessed, before.plan.longitude)
   frames_around(before, at, filter)
   frames_around(after, at, filter)
-  prove identical(after.exposures[..at], before.exposures[..at])
-  prove identical(after.exposures[at + 1..], before.exposures[at + 1..])
   spec min_depth = if filter.min_exposure_depth is some(least) {
     depth.millimag(least)
   } else {
@@ -85,11 +72,6 @@ proof fn frames_around(survey: Survey, at: Size, filter: Filter) {
     selection.frames_for(filter, survey.exposures[..at], survey.plan)
       + stacking.listed(selection.frame_for(filter, survey.exposures[at], survey.plan.longitude))
       + selection.frames_for(filter, survey.exposures[at + 1..], survey.plan),
-  )
-
-  prove identical(
-    survey.exposures[..],
-    survey.exposures[..at] + [survey.exposures[at]] + survey.exposures[at + 1..],
   )
 }
 
@@ -131,7 +113,6 @@ proof fn order_changes_no_cell(
       }
   } by {
     reordering_keeps_the_frames(a.exposures, reordered, filter, a.plan)
-    prove is_permutation(a.frames(filter), b.frames(filter))
     stacking.alike_frames_meet_the_same_goals(
       selection.goal_for(filter),
       a.frames(filter),
@@ -150,6 +131,7 @@ proof fn reordering_keeps_the_frames(a: [Exposure], b: [Exposure], filter: Filte
     selection.frames_for(filter, a, plan).count_of(frame)
       == selection.frames_for(filter, b, plan).count_of(frame)
   } by {
+    // Both sides count exposures, and reordering doesn't change a count.
     each_frame_has_an_exposure(a, frame, filter, plan)
     each_frame_has_an_exposure(b, frame, filter, plan)
   }

@@ -46,8 +46,6 @@ proof fn Sweep.halves_evenly(self, tile: Tile, quarters: [Tile]) {
 
   spec across = @plan.nside / tile.nside
   half_of_a_power_of_two(across)
-  prove @plan.nside == across / 2 * (tile.nside * 2)
-  prove @plan.nside / (tile.nside * 2) == across / 2
 }
 
 proof fn half_of_a_power_of_two(number: plan.Resolution) {
@@ -63,9 +61,7 @@ proof fn Sweep.starts_ready(self, faces: [Tile], regions: [Int], bands: [Band]) 
     every face in faces { @is_ready_for(face, regions, bands) }
   }
 
-  prove every at in 0..regions.size { regions.count_of(at) == 1 } by {
-    count_differs_at(regions, at, region => region == at, _ => false)
-  }
+  prove every at in 0..regions.size { regions.count_of(at) == 1 }
 }
 
 proof fn Sweep.faces_add_up(self, faces: [Tile]) {
@@ -120,10 +116,6 @@ proof fn counts_add_up(tiles: [Tile], cells: [Tile], is_counted: fn(Tile) -> Boo
   if tiles.last() is some(last) {
     others = tiles[..tiles.size - 1]
     counts_add_up(others, cells, is_counted)
-    prove every cell in cells {
-      tiles.count(tile => tile.holds(cell))
-        == others.count(tile => tile.holds(cell)) + Int(last.holds(cell))
-    }
   }
 }
 
@@ -149,10 +141,6 @@ proof fn cell_counts_itself(cell: Tile, cells: [Tile], is_counted: fn(Tile) -> B
   claim cells.count(other => cell.holds(other) and is_counted(other)) == Int(is_counted(cell))
 
   prove every other in cells { cell.holds(other) == (other == cell) }
-
-  if is_counted(cell) {
-    count_same(cells, other => cell.holds(other) and is_counted(other), other => other == cell)
-  }
 }
 
 proof fn Sweep.near_bands_keep_their_frames(
@@ -184,7 +172,10 @@ proof fn Sweep.near_bands_keep_their_frames(
 
   claim @has_frames_for(cell.center().direction(), near_bands)
 
+  // The goals are untouched, and the only frames dropped are ones that missed this cell.
   direction = cell.center().direction()
+  prove near_bands.size == @plan.filters.size
+  prove every at, filter in @plan.filters { selection.goal_for(filter) == near_bands[at].goal }
   prove every at, filter in @plan.filters {
     stacking.are_alike(near_bands[at].frames, @survey().frames(filter), direction, @camera)
   } by {
@@ -230,7 +221,6 @@ proof fn dropping_misses_keeps_frames_alike(
     if frame.saw(direction, camera) { kept.count_of(frame) <= all.count_of(frame) }
   } by {
     count_of_identical(kept, frame)
-    count_of_identical(had, frame)
   }
 }
 

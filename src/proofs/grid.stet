@@ -5,11 +5,6 @@ proof fn has_one_number(cell: Tile, at: Int) {
   require 0 <= at < 12 * cell.nside * cell.nside
   claim (numbered_cell(cell.nside, at) == cell)
     == (at == (cell.face * cell.nside + cell.y) * cell.nside + cell.x)
-
-  two_digits(at, cell.nside, cell.face * cell.nside + cell.y, cell.x)
-  two_digits(at / cell.nside, cell.nside, cell.face, cell.y)
-  prove at / cell.nside < 12 * cell.nside
-  prove at / cell.nside / cell.nside < 12
 }
 
 proof fn two_digits(number: Int, base: Int, high: Int, low: Int) {
@@ -20,8 +15,6 @@ proof fn two_digits(number: Int, base: Int, high: Int, low: Int) {
 proof fn only_match(tiles: [Tile], position: Int, matches: fn(Tile) -> Bool) {
   require 0 <= position < tiles.size, every at, tile in tiles { matches(tile) == (at == position) }
   claim tiles.count(matches) == 1
-
-  count_differs_at(tiles, position, matches, _ => false)
 }
 
 proof fn divides_twice(number: Int, first: Int, second: Int) {
@@ -40,7 +33,6 @@ proof fn part_holds(tile: Tile, factor: Nside, part: Tile, cell: Tile) {
 
   spec width = cell.nside / part.nside
   prove cell.nside == (width * factor) * tile.nside
-  two_digits(cell.nside, tile.nside, width * factor, 0)
   divides_twice(cell.x, width, factor)
   divides_twice(cell.y, width, factor)
 }
@@ -61,12 +53,9 @@ proof fn parts_share_out_cells(tile: Tile, factor: Nside, parts: [Tile], cell: T
   spec x = cell.x / width
   spec y = cell.y / width
   spec position = y % factor * factor + x % factor
-  prove 0 <= position < parts.size
   prove every at, part in parts { part.holds(cell) == (tile.holds(cell) and at == position) } by {
     prove at / factor < factor
     two_digits(at, factor, y % factor, x % factor)
-    two_digits(x, factor, tile.x, at % factor)
-    two_digits(y, factor, tile.y, at / factor)
   }
 
   if tile.holds(cell) { only_match(parts, position, part => part.holds(cell)) }

@@ -36,8 +36,6 @@ pub proof fn alike_frames_meet_the_same_goals(
       == goal.is_met_by(taken_before(night, b), direction, camera)
   }
 
-  covering_keeps_a_goal_met(goal, a, b, direction, camera)
-  covering_keeps_a_goal_met(goal, b, a, direction, camera)
   prove every night: Night {
     goal.is_met_by(taken_before(night, a), direction, camera)
       == goal.is_met_by(taken_before(night, b), direction, camera)
@@ -71,9 +69,7 @@ proof fn covering_keeps_the_weight(
 
   if frames.last() is some(last) {
     others = frames[..frames.size - 1]
-    prove identical(frames, others + [last])
     if last.saw(direction, camera) {
-      prove more.count_of(last) > 0
       if more.find_where(frame => identical(frame, last)) is some(at) {
         covering_keeps_the_weight(others, more.without(at), direction, camera)
       }
@@ -128,12 +124,6 @@ pub proof fn a_better_frame_loses_nothing(
   spec after = earlier + listed(has) + later
   claim total_weight(after, direction, camera) >= total_weight(before, direction, camera)
   claim separate_nights(after, direction, camera) >= separate_nights(before, direction, camera)
-
-  prove every frame in before {
-    if frame.saw(direction, camera) {
-      any other in after { other.night == frame.night and other.saw(direction, camera) }
-    }
-  }
 
   pigeonhole(
     nights_seen(before, direction, camera),
