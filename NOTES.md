@@ -32,6 +32,8 @@
   season's figures.
 - An exposure that would count, but was taken before the first season, is refused.
 - A region that holds no cell's center is refused, since it would otherwise look finished.
-- A box includes its western and southern edges, and not the other two.
+- A box includes its western and southern edges, and not the other two. One with no width is refused,
+  and that includes one from 360 to 0.
+- Ids and filters' names are compared exactly, so `g` and `G` are different filters.
 - Regions with the same area left are ranked in the survey file's order.
 - Percentages are rounded down, and a shortfall in depth is never shown as less than 0.001.

@@ -53,21 +53,43 @@ Two million exposures of a 196-sensor camera, over half the sky at nside 1024, t
 half on four cores, and 1.2 GB. Doubling nside takes about four times as long.
 
 ## What's proved, and what's only tested
-Proved, for all inputs:
-- Given the exposures that were found near a cell, it's finished exactly when, in every filter, those
-  that saw it reach both the required depth and the required number of separate nights.
-- One more exposure in a stack never reduces its depth, at any point on the sky. A point that no
-  exposure saw is never finished.
-- The exposures that are stacked and those that are set aside add up to the number of different ids.
-- An exposure's depth is that of one accepted copy which no rejection withdrew. Repeating or
-  reordering its copies doesn't change it, and another accepted copy can't reduce it or move the
-  exposure.
-- A point on the focal plane is recorded exactly when it's on a working sensor and on no dead one.
-- The seasons' newly finished cells add up to the finished cells, and the ranking has every region,
-  in order of the area left.
+[src/census.stet](src/census.stet) says what the figures mean, by trying every exposure on every
+cell. There a cell is finished when, in each of the plan's filters, the exposures that saw it reach
+both the depth and the number of separate nights that the plan asks for.
 
-Only tested: reading the files, the cuts, the formula for depth, which night and season something
-falls in, what a region lacks, the printed report, and all of the geometry. That's the grid, the
-regions, the sensors' edges, the projection, visiting each cell once and finding the exposures near
-it. So the rules are only tested for a whole run: random surveys at both poles and across right
-ascension 0 are compared with a separate slow model, shuffled, and given extra exposures.
+**Proved, supposing one fact of geometry.** Whenever there's a report, these figures are the census's:
+- the promised cells and the finished ones, in the whole survey and in each region
+- the cells that meet each filter
+- the cells that were first finished in each season
+
+The fact is that when the program skips an exposure or a region for a whole tile of sky, as too far
+away, it really reaches none of that tile's cells. That's only tested, at tiles' corners and fields'
+edges, on every size of grid.
+
+**Proved, for all inputs:**
+- The census has each cell of the grid once, and each exposure once, however many copies it has.
+- Neither a new exposure nor another accepted copy takes depth or a night from any point on the sky.
+  Reordering the exposures changes none of the census's counts.
+- An exposure's depth is that of one accepted copy which no rejection withdrew. Repeating or
+  reordering its copies doesn't change it, and a copy can't move the exposure.
+- A point on the focal plane is recorded exactly when it's on a working sensor and on no dead one. A
+  point that no exposure saw is never finished.
+- The exposures that are stacked and those that are set aside add up to the number of different ids.
+- Each season's running total is the sum of the seasons so far, and the last is the finished area.
+  The ranking has every region, in order of the area left.
+
+**Where the proofs stop.** They start from the plan, the camera and the rows as they were read, and
+end at the figures, before they're printed. They don't say that good input is accepted. The census
+also shares some of the program's code, so a mistake there would be in both. That leaves these only
+tested:
+- reading the files, which input is refused, and printing the report
+- the shared code: where a cell's center is, which regions hold it, the projection, the sensors' edges
+  and the night on which one dies, the cuts, the formula for depth, and which night a time falls in
+- what a region lacks, the other counts of exposures and copies, and ties in the ranking
+
+Besides their own tests, random surveys at both poles and across right ascension 0 are compared with
+a separate slow model. They vary the longitude, filters, cuts, seasons and dying sensors, and are
+also shuffled, reprocessed and given extra exposures.
+
+**Checked as it runs:** that a tile lies on the grid and splits evenly into cells, and that no cell is
+finished before the first season. Only a bug could break those, and the program would stop.
