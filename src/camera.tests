@@ -57,3 +57,10 @@ test "a sensor includes its low edges, and not its high ones" {
   expect camera.records(Point { x: offset, y: 500_000 }, 0) == is_on
   expect camera.records(Point { x: 500_000, y: offset }, 0) == is_on
 }
+
+test "a mask with a date can't fill the gap between two sensors" {
+  rows = "a,-0.6,0,1,2,live,\nb,0.6,0,1,2,live,\nboth,0,0,2.2,2,dead,2027-01-01"
+  expect refusal(() => parse(header + rows))
+    == "the rectangle at x 0, y 0 has a dead_since date, so it must lie within one sensor or "
+      + "clear of the others"
+}
