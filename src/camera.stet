@@ -146,8 +146,27 @@ fn point_at(x_degrees: F64, y_degrees: F64) -> Point {
   Point { x: sky.microdegrees(x_degrees), y: sky.microdegrees(y_degrees) }
 }
 
+// Whether each rectangle that masks a live sensor, and works on some night, is all on live sensors.
+spec fn masks_fill_no_gap(sensors: [Sensor]) -> Bool {
+  every mask in sensors {
+    every masked: Point {
+      if mask.health is :dead_since(_) and mask.holds(masked) and is_on_live(masked, sensors) {
+        every point: Point {
+          if mask.holds(point) { is_on_live(point, sensors) }
+        }
+      }
+    }
+  }
+}
+
+spec fn is_on_live(point: Point, sensors: [Sensor]) -> Bool {
+  any sensor in sensors { sensor.health is :live and sensor.holds(point) }
+}
+
 // Reads a layout, which is CSV with a row for each sensor.
 pub fn parse(text: Str) -> Camera {
+  claim if succeeds { masks_fill_no_gap(result.sensors) }
+
   var sensors = List<Sensor>()
   input.each_row<Row>(text, ["dead_since"], row => sensors.push(row.sensor()))
   if sensors.is_empty() { fail Invalid { message: "the camera has no sensors" } }

@@ -1,3 +1,4 @@
+import random
 import ./helpers { refusal }
 
 const header = "name,x,y,width,height,status,dead_since\n"
@@ -63,4 +64,39 @@ test "a mask with a date can't fill the gap between two sensors" {
   expect refusal(() => parse(header + rows))
     == "the rectangle at x 0, y 0 has a dead_since date, so it must lie within one sensor or "
       + "clear of the others"
+}
+
+// Four sensors with gaps between them, of which any may die on night 20.
+fn random_mosaic(edit rng: random.Rng) -> List<Text> {
+  ["-3,-3", "-3,3", "3,-3", "3,3"].map(center => {
+    health = if rng.below(2) == 0 { "live," } else { "dead,1970-01-21" }
+    "sensor,{center},4,4,{health}"
+  })
+}
+
+test "a mask only ever takes light away, from its own place and date" (seed: u32) {
+  var rng = random.new(seed)
+  var rows = random_mosaic(edit rng)
+  unmasked = parse(header + rows.join("\n"))
+
+  // It's smaller than a sensor, and its center is on one.
+  (x, y) = ([-4, -3, -2, 2, 3, 4][rng.below(6)], [-4, -3, -2, 2, 3, 4][rng.below(6)])
+  (width, height, first_night) = (1 + rng.below(3), 1 + rng.below(3), 9 + rng.below(20))
+  rows.push("mask,{x},{y},{width},{height},dead,1970-01-{first_night + 1}")
+  rng.shuffle(edit rows)
+  masked = parse(header + rows.join("\n")) catch _ {
+    expect (width == 3 and x.abs() != 3) or (height == 3 and y.abs() != 3)  // It overhangs.
+    return
+  }
+
+  for column in -12..12 {
+    for row in -12..12 {
+      (at_x, at_y, night) = (F64(column) / 2.0 + 0.25, F64(row) / 2.0 + 0.25, rng.below(30))
+      is_under =
+        (at_x - F64(x)).abs() < F64(width) / 2.0 and (at_y - F64(y)).abs() < F64(height) / 2.0
+      point = point_at(at_x, at_y)
+      expect masked.records(point, night)
+        == (unmasked.records(point, night) and not (is_under and night >= first_night))
+    }
+  }
 }
