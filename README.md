@@ -38,7 +38,7 @@ report, 1 for bad input, 2 for a bad command line and 3 if the report couldn't b
 |-|-|
 | `x`, `y`, `width`, `height` | A sensor's center and size, on the tangent plane. At rotation 0, x is east and y is north. Whatever no sensor covers is a gap |
 | `status` | `live` or `dead`. A dead rectangle may also mask part of a live sensor |
-| `dead_since` | Optional: the first night on which a dead sensor didn't work |
+| `dead_since` | Optional: the first night on which a dead sensor didn't work. A rectangle with this date must lie within one sensor, or clear of the others |
 
 | Exposures (CSV) | |
 |-|-|

@@ -146,21 +146,59 @@ fn point_at(x_degrees: F64, y_degrees: F64) -> Point {
   Point { x: sky.microdegrees(x_degrees), y: sky.microdegrees(y_degrees) }
 }
 
-// Whether each rectangle that masks a live sensor, and works on some night, is all on live sensors.
+fn Sensor.overlaps(self, other: Sensor) -> Bool {
+  @low.x < other.high.x
+    and other.low.x < @high.x
+    and @low.y < other.high.y
+    and other.low.y < @high.y
+}
+
+fn Sensor.encloses(self, other: Sensor) -> Bool {
+  @low.x <= other.low.x
+    and other.high.x <= @high.x
+    and @low.y <= other.low.y
+    and other.high.y <= @high.y
+}
+
+// A rectangle with a date records light until then. That's right for a sensor that died, and
+// harmless for a mask within a sensor. But one that's partly on a sensor could be either, and as a
+// mask it would fill the gap that it reaches into.
+fn ambiguous_rectangle(sensors: [Sensor]) -> Sensor? {
+  claim if result is none { masks_fill_no_gap(sensors) }
+
+  undated = sensors.filter(sensor => sensor.health is :live | :dead)
+  live = undated.filter(sensor => sensor.health is :live)
+  dated = sensors.filter(sensor => {
+    sensor.health is :dead_since(_) and not undated.any(other => other.encloses(sensor))
+  })
+
+  if dated.first_where(sensor => live.any(other => other.overlaps(sensor))) is some(found) {
+    return found
+  }
+
+  // What's left is the sensors that died, and the masks on those.
+  died =
+    dated.filter(sensor => dated.all(other => sensor.encloses(other) or not other.encloses(sensor)))
+  died.first_where(
+    sensor => died.any(other => other.overlaps(sensor) and not other.encloses(sensor))
+  )
+}
+
+// Whether each dated rectangle that masks a live sensor is on some undated sensor throughout.
 spec fn masks_fill_no_gap(sensors: [Sensor]) -> Bool {
   every mask in sensors {
     every masked: Point {
-      if mask.health is :dead_since(_) and mask.holds(masked) and is_on_live(masked, sensors) {
+      if mask.health is :dead_since(_) and mask.holds(masked) and is_on(:live, masked, sensors) {
         every point: Point {
-          if mask.holds(point) { is_on_live(point, sensors) }
+          if mask.holds(point) { is_on(:live, point, sensors) or is_on(:dead, point, sensors) }
         }
       }
     }
   }
 }
 
-spec fn is_on_live(point: Point, sensors: [Sensor]) -> Bool {
-  any sensor in sensors { sensor.health is :live and sensor.holds(point) }
+spec fn is_on(health: Health, point: Point, sensors: [Sensor]) -> Bool {
+  any sensor in sensors { sensor.health == health and sensor.holds(point) }
 }
 
 // Reads a layout, which is CSV with a row for each sensor.
@@ -170,5 +208,14 @@ pub fn parse(text: Str) -> Camera {
   var sensors = List<Sensor>()
   input.each_row<Row>(text, ["dead_since"], row => sensors.push(row.sensor()))
   if sensors.is_empty() { fail Invalid { message: "the camera has no sensors" } }
+  if ambiguous_rectangle(sensors) is some(found) {
+    x = sky.degrees((found.low.x + found.high.x) / 2)
+    y = sky.degrees((found.low.y + found.high.y) / 2)
+    fail Invalid {
+      message: "the rectangle at x {x}, y {y} has a dead_since date, so it must lie within one "
+        + "sensor or clear of the others",
+    }
+  }
+
   Camera.new(sensors)
 }

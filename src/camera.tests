@@ -66,6 +66,22 @@ test "a mask with a date can't fill the gap between two sensors" {
       + "clear of the others"
 }
 
+test "a sensor that died may touch the others, and a mask with no date may lie anywhere" {
+  camera = parse(
+    header + """
+      live,   -1, 0, 1, 1,   live,
+      first,   0, 0, 1, 1,   dead, 1970-01-11
+      second,  1, 0, 1, 1,   dead, 1970-01-21
+      whole,  -1, 0, 1, 1,   dead, 1970-01-31
+      stripe,  0, 0, 9, 0.1, dead,
+      """
+  )
+  (x, last_night) = each((0.0, 9), (1.0, 19), (-1.0, 29))
+  expect camera.records(point_at(x, 0.3), last_night)
+  expect not camera.records(point_at(x, 0.3), last_night + 1)
+  expect not camera.records(point_at(x, 0.0), 0)
+}
+
 // Four sensors with gaps between them, of which any may die on night 20.
 fn random_mosaic(edit rng: random.Rng) -> List<Text> {
   ["-3,-3", "-3,3", "3,-3", "3,3"].map(center => {

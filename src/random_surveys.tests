@@ -72,6 +72,10 @@ fn random_sensors(edit rng: random.Rng, radius: F64, first_night: Int) -> List<S
     dead_since: if at == 3 { first_night + rng.below(nights_observed) } else { none },
   })
 
+  // The others may overlap, but the program refuses that of one with a date.
+  sensors[3].width = min(sensors[3].width, 0.44 * radius)
+  sensors[3].height = min(sensors[3].height, 0.34 * radius)
+
   sensors.push(Sensor {
     ..sensors[4],
     width: 0.2 * radius,
