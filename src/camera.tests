@@ -116,3 +116,8 @@ test "a mask only ever takes light away, from its own place and date" (seed: u32
     }
   }
 }
+
+test "sensors that touch at half a microdegree leave no crack" {
+  camera = parse(header + "a,1.200006,0,0.200001,1,live,\nb,1.400007,0,0.200001,1,live,")
+  expect camera.records(Point { x: each(1_300_005..1_300_009), y: 0 }, 0)
+}

@@ -115,3 +115,13 @@ fn sensor_ending_at(corner: Point, side: Int) -> camera.Sensor {
 
   camera.Sensor { low, high: Point { x: low.x + side, y: low.y + side }, health: :live }
 }
+
+test "a circle around the pole holds the whole ring of cells on its edge" {
+  cap = """
+    \{"type": "circle", "ra": {each(0, 17, 100)}, "dec": -90, "radius": 60}
+    """
+  found = measure_one(64, [cap], "0,0,1,1,live", Pointing.from_degrees(0.0, 0.0, 0.0))
+
+  // That's a quarter of the sky, and the outer halves of the ring's 256 cells.
+  expect found.whole.cells == 3 * 64 * 64 + 128
+}

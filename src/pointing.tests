@@ -35,3 +35,9 @@ test "angles are rounded to the nearest millionth of a degree" {
   expect Pointing.from_degrees(10.1234566, -20.7654324, 359.9999996)
     == Pointing { ra: 10_123_457, dec: -20_765_432, rotation: 0 }
 }
+
+test "sky that's due north of the pointing is on a sensor that starts at x 0" {
+  axes = Pointing.from_degrees(315.0, 20.0, 0.0).axes()
+  north = Position { ra: 315.0, dec: 20.0 + F64(each(1..10)) / 10.0 }
+  expect axes.project(north.direction())?.x == 0
+}
