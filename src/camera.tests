@@ -121,3 +121,17 @@ test "sensors that touch at half a microdegree leave no crack" {
   camera = parse(header + "a,1.200006,0,0.200001,1,live,\nb,1.400007,0,0.200001,1,live,")
   expect camera.records(Point { x: each(1_300_005..1_300_009), y: 0 }, 0)
 }
+
+test "sensors that touch share an edge, however many decimals they have" (seed: u32) {
+  var rng = random.new(seed)
+  steps_per_degree = 10.pow(1 + rng.below(9))
+  pitch = 1 + rng.below(steps_per_degree)
+  side = F64(pitch) / F64(steps_per_degree)
+  rows = List.filled_by(21, at => {
+    center = F64((at - 10) * pitch) / F64(steps_per_degree)
+    "{at},{center},{center},{side},{side},live,"
+  })
+
+  sensors = parse(header + rows.join("\n")).sensors
+  for at in 1..sensors.size { expect sensors[at].low == sensors[at - 1].high }
+}

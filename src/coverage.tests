@@ -125,3 +125,19 @@ test "a circle around the pole holds the whole ring of cells on its edge" {
   // That's a quarter of the sky, and the outer halves of the ring's 256 cells.
   expect found.whole.cells == 3 * 64 * 64 + 128
 }
+
+// The grid is the same after a quarter turn. Round numbers put many cells exactly on an edge.
+test "a quarter turn of the sky changes no count" (seed: u32) {
+  var rng = random.new(seed)
+  (ra, dec) = (45 * rng.below(2), 15 * rng.below(13) - 90)
+  (radius, rotation) = (15 + 15 * rng.below(12), 45 * rng.below(8))
+  counts = [0, 90, 180, 270].map(turn => {
+    around = """
+      \{"type": "circle", "ra": {ra + turn}, "dec": {dec}, "radius": {radius}}
+      """
+    pointing = Pointing.from_degrees(F64(ra + turn), F64(dec), F64(rotation))
+    measure_one(16, [around], "45,45,90,90,live", pointing).whole
+  })
+
+  expect counts.all(count => count == counts[0])
+}

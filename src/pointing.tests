@@ -1,3 +1,5 @@
+import random
+
 // The tangent of one degree, in microdegrees.
 const one_degree = 1_000_101
 
@@ -40,4 +42,13 @@ test "sky that's due north of the pointing is on a sensor that starts at x 0" {
   axes = Pointing.from_degrees(315.0, 20.0, 0.0).axes()
   north = Position { ra: 315.0, dec: 20.0 + F64(each(1..10)) / 10.0 }
   expect axes.project(north.direction())?.x == 0
+}
+
+test "a full turn never changes how an angle is rounded" (seed: u32) {
+  var rng = random.new(seed)
+  for _ in 0..100 {
+    steps = rng.below(3_600_000_000)  // Of a ten-millionth of a degree.
+    expect Pointing.from_degrees(0.0, 0.0, F64(steps) / 1e7)
+      == Pointing.from_degrees(0.0, 0.0, F64(steps - 3_600_000_000) / 1e7)
+  }
 }

@@ -1,3 +1,5 @@
+import random
+
 fn box(ra_from: F64, ra_to: F64, dec_from: F64, dec_to: F64) -> Region {
   Region { name: "box", shapes: [:box(Box { ra_from, ra_to, dec_from, dec_to })] }
 }
@@ -57,4 +59,13 @@ test "a region is the union of all its shapes" {
   inside = Position { ra: 30.0 * F64(each(0..12)) + 5.0, dec: 0.0 }
   expect region.contains(inside) and region.may_be_near(inside, 0.001)
   expect not region.contains(Position { ..inside, ra: inside.ra + 2.0 })
+}
+
+test "a circle holds its edge, and nothing a hundredth of the finest cell beyond" (seed: u32) {
+  var rng = random.new(seed)
+  (ra, south, tenths) = (F64(rng.below(3600)) / 10.0, -rng.below(901), 1 + rng.below(899))
+  region = circle(ra, F64(south) / 10.0, F64(tenths) / 10.0)
+  edge = Position { ra, dec: F64(south + tenths) / 10.0 }
+  expect region.contains(edge)
+  expect not region.contains(Position { ra, dec: edge.dec + 1e-9 })
 }
