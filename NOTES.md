@@ -34,6 +34,7 @@
 - A region that holds no cell's center is refused, since it would otherwise look finished.
 - A box includes its western and southern edges, and not the other two. One with no width is refused,
   and that includes one from 360 to 0.
+- A circle includes its edge. A sensor includes its edges at low x and y, and not the other two.
 - Ids and filters' names are compared exactly, so `g` and `G` are different filters.
 - Regions with the same area left are ranked in the survey file's order.
 - Percentages are rounded down, and a shortfall in depth is never shown as less than 0.001.

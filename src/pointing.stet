@@ -37,8 +37,9 @@ pub fn Axes.project(self, direction: Vector) -> Point? {
   if ahead <= 0.0 { return none }
 
   scale = microdegrees_per_radian / ahead
+  margin = sky.tie_margin * F64(sky.microdegrees_per_degree)
   Point {
-    x: try (direction.dot(@x) * scale).floor().to_int(),
-    y: try (direction.dot(@y) * scale).floor().to_int(),
+    x: try (direction.dot(@x) * scale + margin).floor().to_int(),
+    y: try (direction.dot(@y) * scale + margin).floor().to_int(),
   }
 }

@@ -30,7 +30,7 @@ pub Region is Json
 pub fn Region.contains(self, position: Position) -> Bool {
   @shapes.any(shape => match shape {
     :box(box) => box.dec_from <= position.dec < box.dec_to and box.spans(position.ra)
-    :circle(circle) => circle.distance_from_center(position) <= circle.radius
+    :circle(circle) => circle.is_near(position, 0.0)
   })
 }
 
@@ -38,12 +38,12 @@ pub fn Region.contains(self, position: Position) -> Bool {
 pub fn Region.may_be_near(self, position: Position, distance: F64) -> Bool {
   @shapes.any(shape => match shape {
     :box(box) => box.may_be_near(position, distance)
-    :circle(circle) => circle.distance_from_center(position) <= circle.radius + distance
+    :circle(circle) => circle.is_near(position, distance)
   })
 }
 
-fn Circle.distance_from_center(self, position: Position) -> F64 {
-  position.degrees_from(Position { ra: @ra, dec: @dec })
+fn Circle.is_near(self, position: Position, distance: F64) -> Bool {
+  position.degrees_from(Position { ra: @ra, dec: @dec }) <= @radius + distance + sky.tie_margin
 }
 
 fn Box.spans(self, ra: F64) -> Bool {

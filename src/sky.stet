@@ -9,8 +9,13 @@ pub type Microdegrees = Int
 
 pub const microdegrees_per_degree = 1_000_000
 
+// Round numbers put things exactly on an edge, where the floats' errors would choose the side.
+// Adding this many degrees settles it: it's far more than those errors, and far less than any cell.
+pub const tie_margin = 1e-11
+
+// Halves are rounded up.
 pub fn microdegrees(degrees: F64) -> Microdegrees {
-  (degrees * F64(microdegrees_per_degree)).round().to_int()
+  ((degrees + tie_margin) * F64(microdegrees_per_degree)).round().to_int()
     else panic("an angle's range is checked as it's read")
 }
 
