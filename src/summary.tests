@@ -80,3 +80,8 @@ test "ten exposures that are exactly deep enough finish a cell, and a thousandth
 
   expect summarize_rows(equator, rows).finished == finished
 }
+
+test "the required depth is shown as it was rounded" {
+  found = summarize_rows(equator.replace(`"depth": 23`, `"depth": 23.0005`), "")
+  expect found.filters[1].depth.to_fixed(3) == "23.001"
+}
