@@ -1,3 +1,5 @@
+import ./report
+
 // At nside 1 there are twelve cells, and four of them are on the equator, 90 degrees apart.
 const equator = `
   {"name": "Equator", "nside": 1, "longitude": 0,
@@ -84,4 +86,16 @@ test "ten exposures that are exactly deep enough finish a cell, and a thousandth
 test "the required depth is shown as it was rounded" {
   found = summarize_rows(equator.replace(`"depth": 23`, `"depth": 23.0005`), "")
   expect found.filters[1].depth.to_fixed(3) == "23.001"
+}
+
+test "the printed depth is just enough to meet a filter" (thousandths: u8) {
+  asked = "23.{Int(thousandths).zero_pad(3)}{each(0, 4, 5, 6)}"
+  plan_text = equator.replace(`"depth": 23`, `"depth": ` + asked)
+  lines = report.render(summarize_rows(plan_text, "")).lines()
+  line = lines.first_where(one => one.starts_with("r ")) else panic("the filter has a row")
+  printed = line.words().get(1)?.to_float() else panic("the row has a depth")
+  for (reached, met) in [(printed, 1), (printed - 0.001, 0)] {
+    found = summarize_rows(plan_text, "1,2026-02-01T23:00:00Z,0,0,0,r,accepted,{reached}")
+    expect found.filters[1].met == met
+  }
 }
