@@ -3,6 +3,7 @@ import json { Json }
 import ./camera { Camera }
 import ./census
 import ./coverage
+import ./depth
 import ./exposures { Exposures }
 import ./grid
 import ./input { Invalid }
@@ -140,7 +141,8 @@ fn filter_progress(plan: Plan, whole: Tally) -> List<FilterProgress> {
   List.filled_by(plan.filters.size, at => {
     filter = plan.filters[at]
     met = whole.cells - whole.lacks[at].short
-    FilterProgress { name: filter.name, depth: filter.depth, nights: filter.nights, met }
+    required = F64(depth.millimag(filter.depth)) / 1000.0
+    FilterProgress { name: filter.name, depth: required, nights: filter.nights, met }
   })
 }
 
