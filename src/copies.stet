@@ -20,12 +20,12 @@ fn Cuts.pass(self, quality: Quality) -> Bool {
 }
 
 // A rejection withdraws the copies of its own version and of earlier ones.
-fn is_withdrawn(version: Int, copies: [Processing]) -> Bool {
+spec fn is_withdrawn(version: Int, copies: [Processing]) -> Bool {
   copies.any(other => other is :rejected(rejected_in) and rejected_in >= version)
 }
 
 // The depth that this copy offers, or none if it can't be used.
-fn Processing.usable_depth(self, copies: [Processing], cuts: Cuts) -> Millimag? {
+spec fn Processing.usable_depth(self, copies: [Processing], cuts: Cuts) -> Millimag? {
   :accepted(version, quality) = self else return none
   if cuts.pass(quality) and not is_withdrawn(version, copies) { quality.depth } else { none }
 }
@@ -46,7 +46,22 @@ pub fn counted_depth(copies: [Processing], cuts: Cuts) -> Millimag? {
     }
   }
 
-  copies.filter_map(one => one.usable_depth(copies, cuts)).max()
+  rejected_in = latest_rejection(copies)
+  copies.filter_map(one => one.depth_after(rejected_in, cuts)).max()
+}
+
+fn latest_rejection(copies: [Processing]) -> Int? {
+  claim every version: Int {
+    (result is some(latest) and latest >= version) == is_withdrawn(version, copies)
+  }
+
+  copies.filter_map(one => if one is :rejected(version) { version } else { none }).max()
+}
+
+fn Processing.depth_after(self, rejected_in: Int?, cuts: Cuts) -> Millimag? {
+  :accepted(version, quality) = self else return none
+  if rejected_in is some(latest) and latest >= version { return none }
+  if cuts.pass(quality) { quality.depth } else { none }
 }
 
 pub proof fn an_accepted_copy_never_reduces_depth(
