@@ -62,7 +62,7 @@ both the depth and the number of separate nights that the plan asks for.
 - the cells that meet each filter
 - the cells that were first finished in each season
 
-The fact is that when the program skips an exposure or a region for a whole tile of sky, as too far
+The fact is that when the program skips an exposure or a shape for a whole tile of sky, as too far
 away, it really reaches none of that tile's cells. That's only tested, at tiles' corners and fields'
 edges, on every size of grid.
 

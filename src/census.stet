@@ -9,7 +9,7 @@ import ./exposures { Exposure }
 import ./grid { Tile }
 import ./nights { Night }
 import ./plan { Filter, Plan }
-import ./regions { Region }
+import ./regions { Shape }
 import ./selection
 import ./sky { Vector }
 import ./stacking { Frame }
@@ -73,7 +73,7 @@ pub spec fn Survey.count(self, scope: Scope, figure: Figure) -> Int {
   grid.cells(@plan.nside).count(cell => @counts(scope, figure, cell))
 }
 
-// The sweep skips a frame or a region for a whole tile if it's too far from the tile's center. That
+// The sweep skips a frame or a shape for a whole tile if it's too far from the tile's center. That
 // this loses nothing is a matter of trigonometry in floats, so it's tested, and the claims suppose
 // it.
 pub spec fn Survey.has_sound_geometry(self, field_radius: F64) -> Bool {
@@ -81,7 +81,9 @@ pub spec fn Survey.has_sound_geometry(self, field_radius: F64) -> Bool {
   every tile: Tile {
     every cell: Tile {
       if cell.nside == @plan.nside and tile.holds(cell) {
-        (every region in @plan.regions { is_region_found(region, tile, cell) })
+        (every region in @plan.regions {
+          every shape in region.shapes { is_shape_found(shape, tile, cell) }
+        })
           and every filter in @plan.filters {
             every frame in @frames(filter) {
               is_frame_found(frame, @camera, field_radius, tile, cell)
@@ -92,9 +94,8 @@ pub spec fn Survey.has_sound_geometry(self, field_radius: F64) -> Bool {
   }
 }
 
-pub fn is_region_found(region: Region, tile: Tile, cell: Tile) -> Bool {
-  not region.contains(cell.center())
-    or region.may_be_near(tile.center(), tile.radius().to_degrees())
+pub fn is_shape_found(shape: Shape, tile: Tile, cell: Tile) -> Bool {
+  not shape.contains(cell.center()) or shape.may_be_near(tile.center(), tile.radius().to_degrees())
 }
 
 pub fn is_frame_found(

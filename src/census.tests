@@ -1,5 +1,5 @@
 // These try what `has_sound_geometry` supposes, where it has least to spare: the cell is often in a
-// corner of its tile, and is only just inside the region or the camera's field.
+// corner of its tile, and is only just inside the shape or the camera's field.
 import random
 import ./camera { Point, Sensor }
 import ./pointing { Pointing }
@@ -59,13 +59,9 @@ test "a tile keeps every circle that holds one of its cells" (seed: u32) {
     (tile, cell) = random_tile_and_cell(edit rng)
     middle = somewhere_near(edit rng, cell.center(), 180.0)
     radius = cell.center().degrees_from(middle)
-    region = Region {
-      name: "",
-      shapes: [:circle(Circle { ra: middle.ra, dec: middle.dec, radius })],
-    }
-
-    expect region.contains(cell.center())
-    expect is_region_found(region, tile, cell)
+    shape = Shape.circle(Circle { ra: middle.ra, dec: middle.dec, radius })
+    expect shape.contains(cell.center())
+    expect is_shape_found(shape, tile, cell)
   }
 }
 
@@ -83,9 +79,9 @@ test "a tile keeps every box that holds one of its cells" (seed: u32) {
       dec_to: min(dec_to, 90.0),
     }
 
-    region = Region { name: "", shapes: [:box(box)] }
-    expect region.contains(center)
-    expect is_region_found(region, tile, cell)
+    shape = Shape.box(box)
+    expect shape.contains(center)
+    expect is_shape_found(shape, tile, cell)
   }
 }
 

@@ -1,7 +1,7 @@
 // Lays the frames onto the grid, and tallies every promised cell.
 //
 // It works down from HEALPix's twelve faces, splitting each tile in four and keeping only the
-// frames and regions that may reach it. So no map of the sky is ever held, unpromised sky costs
+// frames and shapes that may reach it. So no map of the sky is ever held, unpromised sky costs
 // almost nothing, and neither the poles nor right ascension 0 is a special case.
 part proofs/coverage
 
@@ -11,8 +11,9 @@ import ./census { Scope, Survey }
 import ./exposures { Exposures }
 import ./grid { Tile }
 import ./plan { Plan }
+import ./regions { Shape }
 import ./selection
-import ./sky { Vector }
+import ./sky { Position, Vector }
 import ./stacking { Band, Frame }
 import ./tally { Figure, Outcome, Tally }
 
@@ -87,6 +88,38 @@ fn Coverage.merge(edit self, other: Coverage, plan: Plan) {
   }
 }
 
+// The shapes of one region that may reach a tile, with that region's position in the plan.
+type Patch { region: Int, shapes: List<Shape> }
+
+fn Patch.contains(self, position: Position) -> Bool {
+  @shapes.any(shape => shape.contains(position))
+}
+
+fn patches_near(tile: Tile, patches: [Patch]) -> List<Patch> {
+  claim every cell: Tile {
+    if tile.holds(cell) { keeps_regions(cell, patches, result) }
+  }
+
+  (center, distance) = (tile.center(), tile.radius().to_degrees())
+  var near = List<Patch>()
+  for done, patch in patches {
+    invariant every cell: Tile {
+      if tile.holds(cell) { keeps_regions(cell, patches[..done], near) }
+    }
+
+    shapes = patch.shapes.filter(shape => shape.may_be_near(center, distance))
+    if not shapes.is_empty() { near.push(Patch { region: patch.region, shapes }) }
+  }
+
+  near
+}
+
+fn regions_at(position: Position, patches: [Patch]) -> List<Int> {
+  claim every at: Int { result.count_of(at) == count_holding(position, at, patches) }
+
+  patches.filter_map(patch => if patch.contains(position) { patch.region } else { none })
+}
+
 // What stays the same from tile to tile.
 type Sweep { plan: read Plan, camera: read Camera, field_radius: F64, logged: ProofOnly<Exposures> }
 
@@ -108,15 +141,17 @@ pub fn measure(
   }
 
   sweep = Sweep { plan, camera, field_radius: camera.field_radius(), logged }
-  (faces, regions) = (grid.faces(), List.filled_by(plan.regions.size, at => at))
-  proof sweep.starts_ready(faces, regions, bands)
+  faces = grid.faces()
+  patches =
+    List.filled_by(plan.regions.size, at => Patch { region: at, shapes: plan.regions[at].shapes })
+  proof sweep.starts_ready(faces, patches, bands)
   proof sweep.faces_add_up(faces)
-  sweep.measure_tiles(faces, regions, bands)
+  sweep.measure_tiles(faces, patches, bands)
 }
 
-fn Sweep.measure_tiles(self, tiles: [Tile], regions: [Int], bands: [Band]) -> Coverage {
+fn Sweep.measure_tiles(self, tiles: [Tile], patches: [Patch], bands: [Band]) -> Coverage {
   claim result.whole.finished_by_season.size == @plan.seasons.size
-  claim if every tile in tiles { @is_ready_for(tile, regions, bands) } {
+  claim if every tile in tiles { @is_ready_for(tile, patches, bands) } {
     every scope: Scope {
       every figure: Figure {
         result.count(scope, figure) == tiles.sum(tile => @count_in(tile, scope, figure))
@@ -125,12 +160,12 @@ fn Sweep.measure_tiles(self, tiles: [Tile], regions: [Int], bands: [Band]) -> Co
   }
 
   var total = Coverage.empty(@plan)
-  parts = parallel.map(tiles, tile => @measure_tile(tile, regions, bands))
+  parts = parallel.map(tiles, tile => @measure_tile(tile, patches, bands))
   prove parts.size == tiles.size
 
   // Each part has its own tile's counts, so merging the parts adds those up.
   prove every at, part in parts {
-    if @is_ready_for(tiles[at], regions, bands) {
+    if @is_ready_for(tiles[at], patches, bands) {
       every scope: Scope {
         every figure: Figure {
           part.count(scope, figure) == @count_in(tiles[at], scope, figure)
@@ -150,9 +185,9 @@ fn Sweep.can_halve(self, tile: Tile) -> Bool {
   @plan.nside % tile.nside == 0 and (across & (across - 1)) == 0
 }
 
-fn Sweep.measure_tile(self, tile: Tile, regions: [Int], bands: [Band]) -> Coverage {
+fn Sweep.measure_tile(self, tile: Tile, patches: [Patch], bands: [Band]) -> Coverage {
   require @can_halve(tile)
-  claim if @is_ready_for(tile, regions, bands) {
+  claim if @is_ready_for(tile, patches, bands) {
     every scope: Scope {
       every figure: Figure {
         result.count(scope, figure) == @count_in(tile, scope, figure)
@@ -161,22 +196,21 @@ fn Sweep.measure_tile(self, tile: Tile, regions: [Int], bands: [Band]) -> Covera
   }
 
   center = tile.center()
-  near_regions =
-    regions.filter(at => @plan.regions[at].may_be_near(center, tile.radius().to_degrees()))
-  prove if @is_ready_for(tile, regions, bands) {
+  near_patches = patches_near(tile, patches)
+  prove if @is_ready_for(tile, patches, bands) {
     every cell in @cells() {
-      if tile.holds(cell) { @has_regions_for(cell, near_regions) }
+      if tile.holds(cell) { @has_patches_for(cell, near_patches) }
     }
   }
 
-  if near_regions.is_empty() {
-    proof @unpromised_tile_is_empty(tile, near_regions)
+  if near_patches.is_empty() {
+    proof @unpromised_tile_is_empty(tile, near_patches)
     return Coverage.empty(@plan)
   }
 
   near_bands = bands.map(band => band.near(center.direction(), tile.radius() + @field_radius))
   prove every cell in @cells() {
-    if @is_ready_for(tile, regions, bands) and tile.holds(cell) {
+    if @is_ready_for(tile, patches, bands) and tile.holds(cell) {
       @has_frames_for(cell.center().direction(), near_bands)
     }
   } by {
@@ -188,18 +222,18 @@ fn Sweep.measure_tile(self, tile: Tile, regions: [Int], bands: [Band]) -> Covera
     cells = tile.split(cells_across)
     proof @parts_add_up(tile, cells)
     proof @cells_count_themselves(cells)
-    @measure_cells(cells, near_regions, near_bands)
+    @measure_cells(cells, near_patches, near_bands)
   } else {
     quarters = tile.split(2)
     proof @halves_evenly(tile, quarters)
     proof @parts_add_up(tile, quarters)
-    @measure_tiles(quarters, near_regions, near_bands)
+    @measure_tiles(quarters, near_patches, near_bands)
   }
 }
 
-fn Sweep.measure_cells(self, cells: [Tile], regions: [Int], bands: [Band]) -> Coverage {
+fn Sweep.measure_cells(self, cells: [Tile], patches: [Patch], bands: [Band]) -> Coverage {
   spec is_ready = @plan.is_valid() and every cell in cells {
-    @has_regions_for(cell, regions) and @has_frames_for(cell.center().direction(), bands)
+    @has_patches_for(cell, patches) and @has_frames_for(cell.center().direction(), bands)
   }
 
   claim if is_ready {
@@ -222,11 +256,15 @@ fn Sweep.measure_cells(self, cells: [Tile], regions: [Int], bands: [Band]) -> Co
     }
 
     center = cell.center()
-    promised_by = regions.filter(at => @plan.regions[at].contains(center))
+    promised_by = regions_at(center, patches)
     prove if is_ready {
       every at: Int {
         promised_by.count_of(at) == Int(@survey().promises(:region(at), cell))
       }
+    }
+
+    prove if is_ready and not promised_by.is_empty() {
+      @survey().promises(:region(promised_by[0]), cell)
     }
 
     prove if is_ready {

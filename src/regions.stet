@@ -28,18 +28,22 @@ pub data Region { name: Text, shapes: List<Shape> }
 pub Region is Json
 
 pub fn Region.contains(self, position: Position) -> Bool {
-  @shapes.any(shape => match shape {
-    :box(box) => box.dec_from <= position.dec < box.dec_to and box.spans(position.ra)
-    :circle(circle) => circle.is_near(position, 0.0)
-  })
+  @shapes.any(shape => shape.contains(position))
 }
 
-// This is false only if no part of the region is within `distance` degrees of the position.
-pub fn Region.may_be_near(self, position: Position, distance: F64) -> Bool {
-  @shapes.any(shape => match shape {
+pub fn Shape.contains(self, position: Position) -> Bool {
+  match self {
+    :box(box) => box.dec_from <= position.dec < box.dec_to and box.spans(position.ra)
+    :circle(circle) => circle.is_near(position, 0.0)
+  }
+}
+
+// This is false only if no part of the shape is within `distance` degrees of the position.
+pub fn Shape.may_be_near(self, position: Position, distance: F64) -> Bool {
+  match self {
     :box(box) => box.may_be_near(position, distance)
     :circle(circle) => circle.is_near(position, distance)
-  })
+  }
 }
 
 fn Circle.is_near(self, position: Position, distance: F64) -> Bool {

@@ -31,8 +31,8 @@ test "a circle reaches over the pole" {
 }
 
 test "a distant region isn't near" {
-  expect not box(350.0, 10.0, -5.0, 5.0).may_be_near(Position { ra: 20.0, dec: 0.0 }, 5.0)
-  expect not circle(0.0, 90.0, 2.0).may_be_near(Position { ra: 20.0, dec: 80.0 }, 5.0)
+  expect not box(350.0, 10.0, -5.0, 5.0).shapes[0].may_be_near(Position { ra: 20.0, dec: 0.0 }, 5.0)
+  expect not circle(0.0, 90.0, 2.0).shapes[0].may_be_near(Position { ra: 20.0, dec: 80.0 }, 5.0)
 }
 
 test "a region is as near as any point that it contains" (ra: u16, dec: u8) {
@@ -44,7 +44,7 @@ test "a region is as near as any point that it contains" (ra: u16, dec: u8) {
     (circle(0.0, -89.0, 2.0), Position { ra: 180.0, dec: -89.1 }),
   ] {
     expect region.contains(inside)
-    expect region.may_be_near(position, position.degrees_from(inside) + 1e-9)
+    expect region.shapes[0].may_be_near(position, position.degrees_from(inside) + 1e-9)
   }
 }
 
@@ -57,7 +57,7 @@ test "a region is the union of all its shapes" {
   }
 
   inside = Position { ra: 30.0 * F64(each(0..12)) + 5.0, dec: 0.0 }
-  expect region.contains(inside) and region.may_be_near(inside, 0.001)
+  expect region.contains(inside) and region.shapes.any(shape => shape.may_be_near(inside, 0.001))
   expect not region.contains(Position { ..inside, ra: inside.ra + 2.0 })
 }
 

@@ -21,19 +21,40 @@ spec fn Sweep.has_frames_for(self, direction: Vector, bands: [Band]) -> Bool {
   }
 }
 
-// Whether the list has just once each region that promised this cell.
-spec fn Sweep.has_regions_for(self, cell: Tile, regions: [Int]) -> Bool {
-  every at in 0..@plan.regions.size {
-    if @survey().promises(:region(at), cell) { regions.count_of(at) == 1 }
+// Whether no tile around the cell would drop a shape that holds it.
+spec fn Patch.is_found_at(self, cell: Tile) -> Bool {
+  every shape in @shapes {
+    every tile: Tile {
+      if tile.holds(cell) { census.is_shape_found(shape, tile, cell) }
+    }
+  }
+}
+
+spec fn count_holding(position: Position, region: Int, patches: [Patch]) -> Int {
+  patches.count(patch => patch.region == region and patch.contains(position))
+}
+
+// Whether the cell is in the same regions by `kept` as it is by `patches`.
+spec fn keeps_regions(cell: Tile, patches: [Patch], kept: [Patch]) -> Bool {
+  not (every patch in patches { patch.is_found_at(cell) })
+    or ((every patch in kept { patch.is_found_at(cell) }) and every at: Int {
+      count_holding(cell.center(), at, kept) == count_holding(cell.center(), at, patches)
+    })
+}
+
+// Whether the cell is in one patch of each region that promised it, and in no other.
+spec fn Sweep.has_patches_for(self, cell: Tile, patches: [Patch]) -> Bool {
+  (every patch in patches { patch.is_found_at(cell) }) and every at: Int {
+    count_holding(cell.center(), at, patches) == Int(@survey().promises(:region(at), cell))
   }
 }
 
 // Whether nothing that matters to the tile's cells has been dropped on the way down to it.
-spec fn Sweep.is_ready_for(self, tile: Tile, regions: [Int], bands: [Band]) -> Bool {
+spec fn Sweep.is_ready_for(self, tile: Tile, patches: [Patch], bands: [Band]) -> Bool {
   opaque
   @plan.is_valid() and @survey().has_sound_geometry(@field_radius) and every cell in @cells() {
     if tile.holds(cell) {
-      @has_regions_for(cell, regions) and @has_frames_for(cell.center().direction(), bands)
+      @has_patches_for(cell, patches) and @has_frames_for(cell.center().direction(), bands)
     }
   }
 }
@@ -53,15 +74,38 @@ proof fn half_of_a_power_of_two(number: plan.Resolution) {
   claim number % 2 == 0 and ((number / 2) & (number / 2 - 1)) == 0 by bits
 }
 
-proof fn Sweep.starts_ready(self, faces: [Tile], regions: [Int], bands: [Band]) {
-  require regions.size == @plan.regions.size, every at, region in regions { region == at }
+proof fn Sweep.starts_ready(self, faces: [Tile], patches: [Patch], bands: [Band]) {
+  require patches.size == @plan.regions.size
+  require every at, patch in patches {
+    patch.region == at and identical(patch.shapes, @plan.regions[at].shapes)
+  }
+
   claim if @plan.is_valid()
       and selection.are_bands_for(bands, @survey().exposures, @plan)
       and @survey().has_sound_geometry(@field_radius) {
-    every face in faces { @is_ready_for(face, regions, bands) }
+    every face in faces { @is_ready_for(face, patches, bands) }
   }
 
-  prove every at in 0..regions.size { regions.count_of(at) == 1 }
+  prove every cell in @cells() {
+    if @survey().has_sound_geometry(@field_radius) { @has_patches_for(cell, patches) }
+  } by {
+    prove every at, patch in patches { patch.is_found_at(cell) } by {
+      shapes_are_found(@survey(), @field_radius, at, patch, cell)
+    }
+  }
+}
+
+proof fn shapes_are_found(
+  survey: Survey,
+  field_radius: F64,
+  region: Int,
+  patch: Patch,
+  cell: Tile,
+) {
+  require survey.has_sound_geometry(field_radius), cell.nside == survey.plan.nside
+  require 0 <= region < survey.plan.regions.size
+  require identical(patch.shapes, survey.plan.regions[region].shapes)
+  claim patch.is_found_at(cell) by { unfold survey.has_sound_geometry(field_radius) }
 }
 
 proof fn Sweep.faces_add_up(self, faces: [Tile]) {
@@ -224,10 +268,10 @@ proof fn dropping_misses_keeps_frames_alike(
   }
 }
 
-proof fn Sweep.unpromised_tile_is_empty(self, tile: Tile, regions: [Int]) {
-  require regions.is_empty()
+proof fn Sweep.unpromised_tile_is_empty(self, tile: Tile, patches: [Patch]) {
+  require patches.is_empty()
   claim if every cell in @cells() {
-    if tile.holds(cell) { @has_regions_for(cell, regions) }
+    if tile.holds(cell) { @has_patches_for(cell, patches) }
   } {
     every scope: Scope {
       every figure: Figure { @count_in(tile, scope, figure) == 0 }
