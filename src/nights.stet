@@ -32,3 +32,9 @@ test "a night runs from local noon to local noon" {
   moment = time.parse(timestamp) else panic("that's a timestamp")
   expect time.Date.parse(date).map(starting_on) == night_of(moment, longitude)
 }
+
+test "local noon is rounded to the nearest second" {
+  (longitude, noon) = each((0.001, 43_200), (0.003, 43_199), (-0.001, 43_200), (-0.003, 43_201))
+  expect night_of(Moment.from_seconds(noon), longitude) == 0
+  expect night_of(Moment.from_seconds(noon) - 1ms, longitude) == -1
+}
