@@ -52,6 +52,14 @@ pub data FilterLack {
 spec fn RegionProgress.is_count_of(self, survey: census.Survey, region: Int) -> Bool {
   @promised == survey.count(:region(region), :promised)
     and @unfinished == survey.count(:region(region), :unfinished)
+    and every at, filter in survey.plan.filters {
+      shown_short(filter.name, @lacks) == survey.count(:region(region), :short_in(at))
+    }
+}
+
+// How many cells a region's list says are short in a filter, which is 0 if it leaves that out.
+spec fn shown_short(filter: Str, lacks: [FilterLack]) -> Int {
+  lacks.sum(lack => if lack.filter == filter { lack.short } else { 0 })
 }
 
 pub fn summarize(plan: Plan, camera: Camera, exposures: Exposures) -> Summary {
@@ -92,6 +100,12 @@ pub fn summarize(plan: Plan, camera: Camera, exposures: Exposures) -> Summary {
   }
 
   claim if succeeds {
+    result.regions.size == plan.regions.size and every region in plan.regions {
+      any shown in result.regions { shown.name == region.name }
+    }
+  }
+
+  claim if succeeds {
     every at in 1..result.regions.size {
       result.regions[at - 1].unfinished >= result.regions[at].unfinished
     }
@@ -100,12 +114,20 @@ pub fn summarize(plan: Plan, camera: Camera, exposures: Exposures) -> Summary {
   selected = selection.select(exposures, plan)
   found = coverage.measure(plan, camera, selected.bands, proof_only(exposures))
 
+  // Without this step, the seasons' claim takes a long search.
+  prove every at, cells in found.whole.finished_by_season {
+    cells == found.count(:whole, :finished_in(at))
+  }
+
   var regions = List<RegionProgress>()
   for at, region in plan.regions {
     invariant regions.size == at and every done, shown in regions {
       shown.name == plan.regions[done].name
         and shown.promised == found.count(:region(done), :promised)
         and shown.unfinished == found.count(:region(done), :unfinished)
+        and every position, filter in plan.filters {
+          shown_short(filter.name, shown.lacks) == found.count(:region(done), :short_in(position))
+        }
     }
 
     // With nothing to fall short, such a region would be called finished.
@@ -175,9 +197,22 @@ fn season_progress(plan: Plan, whole: Tally, counts: selection.Counts) -> List<S
 }
 
 fn region_progress(name: Str, counted: Tally, plan: Plan) -> RegionProgress {
+  claim if plan.is_valid() {
+    every at, filter in plan.filters {
+      shown_short(filter.name, result.lacks) == counted.count(:short_in(at))
+    }
+  }
+
   var lacks = List<FilterLack>()
   for at, lack in counted.lacks {
-    if lack.short > 0 { lacks.push(filter_lack(plan.filters[at].name, lack)) }
+    invariant if plan.is_valid() {
+      every position, filter in plan.filters {
+        shown_short(filter.name, lacks)
+          == if position < at { counted.count(:short_in(position)) } else { 0 }
+      }
+    }
+
+    if lack.short != 0 { lacks.push(filter_lack(plan.filters[at].name, lack)) }
   }
 
   RegionProgress { name, promised: counted.cells, unfinished: counted.unfinished, lacks }
