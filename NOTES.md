@@ -9,6 +9,13 @@
    copies that differ in time, filter, pointing or rotation are refused.
 3. **What is an exposure's "quality"?** It's taken to be its depth, its seeing, and whether the
    pipeline accepted it.
+4. **May a reprocessed copy have a new id?** Rows with different ids are different exposures, even
+   with the same time and pointing, so `101` and `101_v2` both count. They could be refused instead.
+5. **Should a log with no `seeing` column be refused, if the survey cuts on seeing?** Its exposures
+   just fail the cut. Columns' names are exact, so a `Seeing` or a `Version` is ignored.
+6. **Should the camera file say which rectangles are masks?** One with a `dead_since` that's only
+   partly on a sensor could be a mask or another sensor, so it's refused. A `mask` status would
+   settle that.
 
 ## Rules that must always hold
 1. A cell is finished exactly when every required filter has both its depth and its number of
@@ -27,10 +34,10 @@
   the depth and the seeing may be any number, or blank.
 - A copy that fails the survey's cuts is left out, but withdraws no other copy. One with no seeing
   fails a cut on seeing.
-- Rows with different ids are different exposures, even if they have the same time and pointing.
 - A copy is credited to the night when the exposure was taken, so reprocessing can change a past
   season's figures.
-- An exposure that would count, but was taken before the first season, is refused.
+- An exposure that would count, but was taken before the first season, is refused. The last season
+  has no end, so one that's dated in the future counts.
 - A region that holds no cell's center is refused, since it would otherwise look finished.
 - A box includes its western and southern edges, and not the other two. One with no width is refused,
   and that includes one from 360 to 0.

@@ -13,7 +13,8 @@ That prints [example/report.txt](example/report.txt), which begins:
 
 You can name several exposure logs. With `--json`, the same figures are printed as JSON, where each
 area is a count of cells and `cell_area` is one cell's in square degrees. The exit code is 0 for a
-report, 1 for bad input, 2 for a bad command line and 3 if the report couldn't be written.
+report, 1 for bad input, 2 for a bad command line and 3 if the report couldn't be written, or
+141 if that was because a pipe closed.
 
 ## How it counts
 - The grid is HEALPix, and a cell is judged by its center. So choose an `nside` that's fine enough
@@ -59,7 +60,7 @@ both the depth and the number of separate nights that the plan asks for.
 
 **Proved, supposing one fact of geometry.** Whenever there's a report, these figures are the census's:
 - the promised cells and the finished ones, in the whole survey and in each region
-- the cells that meet each filter
+- the cells that meet each filter, and each region's cells that fall short in it
 - the cells that were first finished in each season
 
 The fact is that when the program skips an exposure or a shape for a whole tile of sky, as too far
@@ -74,6 +75,7 @@ edges, on every size of grid.
   reordering its copies doesn't change it, and a copy can't move the exposure.
 - A point on the focal plane is recorded exactly when it's on a working sensor and on no dead one. A
   point that no exposure saw is never finished.
+- A mask on a live sensor never fills a gap, since a camera file in which it would is refused.
 - The exposures that are stacked and those that are set aside add up to the number of different ids.
 - Each season's running total is the sum of the seasons so far, and the last is the finished area.
   The ranking has every region, in order of the area left.
@@ -82,10 +84,11 @@ edges, on every size of grid.
 end at the figures, before they're printed. They don't say that good input is accepted. The census
 also shares some of the program's code, so a mistake there would be in both. That leaves these only
 tested:
-- reading the files, which input is refused, and printing the report
+- reading the files, which other input is refused, and printing the report
 - the shared code: where a cell's center is, which regions hold it, the projection, the sensors' edges
   and the night on which one dies, the cuts, the formula for depth, and which night a time falls in
-- what a region lacks, the other counts of exposures and copies, and ties in the ranking
+- why and by how much a region falls short in a filter, the depth and nights shown as required, the
+  other counts of exposures and copies, and ties in the ranking
 
 Besides their own tests, random surveys at both poles and across right ascension 0 are compared with
 a separate slow model. They vary the longitude, filters, cuts, seasons and dying sensors, and are
