@@ -58,8 +58,8 @@ test "a damaged log is read or refused, without a crash" (position: u16, new_byt
   ])))
 }
 
-test "rows with different ids are different exposures, however alike they are" {
-  other = first.replace("e1", each("E1", "e01", "e1b"))
+test "rows with different ids are different exposures, however alike the ids are" {
+  other = first.replace("e1", each("E1", "e01", "e1b")).replace(":00Z", ":01Z")
   expect read([header + first + other]).by_id.size == 2
 }
 

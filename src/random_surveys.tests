@@ -27,15 +27,23 @@ fn random_seeing(edit rng: random.Rng) -> F64? {
 
 const nights_observed = 18
 
+// It's often the night's first or last second, which exposures in other filters may have too.
+fn random_free_second(edit rng: random.Rng, night: Int, filter: Str, survey: Survey) -> Int {
+  noon = 43_200 - ((survey.longitude * 240.0).to_int() else panic("it's finite"))
+  loop {
+    second = night * 86_400 + noon + [0, 86_399, rng.below(86_400)][rng.below(3)]
+    if not survey.rows.any(row => row.filter == filter and row.second == second) { return second }
+  }
+}
+
 fn random_row(edit rng: random.Rng, id: Int, filter: Str, survey: Survey) -> Row {
   spread = survey.radius / 2.0
   ra_spread = if survey.middle.dec.abs() > 80.0 { 180.0 } else { spread }
   night = survey.seasons[0] + rng.below(nights_observed)
-  noon = 43_200 - ((survey.longitude * 240.0).to_int() else panic("it's finite"))
   Row {
     id,
     version: 2,
-    second: night * 86_400 + noon + [0, 86_399, rng.below(86_400)][rng.below(3)],
+    second: random_free_second(edit rng, night, filter, survey),
     place: Place {
       ra: (survey.middle.ra + between(edit rng, -ra_spread, ra_spread)).floor_mod(360.0),
       dec: (survey.middle.dec + between(edit rng, -spread, spread)).clamp(-90.0, 90.0),

@@ -21,14 +21,17 @@ awk 'BEGIN {
     print (i % 14 - 6.5) * 0.235 "," (int(i / 14) - 6.5) * 0.235 ",0.22,0.22," (i % 50 ? "live" : "dead")
 }' > camera.csv
 
-# Exposures are scattered evenly over the southern sky.
+# Exposures are scattered evenly over the southern sky. The dates and filters come round again
+# after 5,940 of them, a second later each time.
 awk -v count="${EXPOSURES:-100000}" 'BEGIN {
   srand(1)
   print "id,time,ra,dec,rotation,filter,status,depth"
   for (i = 0; i < count; i++) {
     z = rand()
-    printf "%d,%d-%02d-%02dT03:00:00Z,%.5f,%.5f,%.2f,%s,accepted,%.3f\n", i,
-      2020 + i % 5, 1 + i % 11, 1 + i % 27, 360 * rand(), -57.29577 * atan2(z, sqrt(1 - z * z)),
+    second = int(i / 5940)
+    printf "%d,%d-%02d-%02dT03:%02d:%02dZ,%.5f,%.5f,%.2f,%s,accepted,%.3f\n", i,
+      2020 + i % 5, 1 + i % 11, 1 + i % 27, int(second / 60), second % 60,
+      360 * rand(), -57.29577 * atan2(z, sqrt(1 - z * z)),
       360 * rand(), substr("griz", 1 + i % 4, 1), 23 + rand()
   }
 }' > log.csv

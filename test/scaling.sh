@@ -29,7 +29,7 @@ $(repeat $masks '' 'i % 500 / 1000 "," int(i / 500) / 1000 ",0.001,0.001,dead,20
 END
   cat > log.csv <<END
 id,version,time,ra,dec,rotation,filter,status,depth
-$(repeat $exposures '' 'i ",1,2026-01-01T00:00:00Z,0,-70,0,g,accepted,24"')
+$(repeat $exposures '' 'i ",1,2026-01-01T00:00:01." sprintf("%06d", i) "Z,0,-70,0,g,accepted,24"')
 $(repeat $copies '' '"first," i ",2026-01-01T00:00:00Z,0,-70,0,g,accepted,24"')
 END
 
