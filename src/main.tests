@@ -67,3 +67,54 @@ test "the rows may be spread over any number of logs, in any order" with scenari
     expect run_command("{inputs}{names}") == CommandResult { stdout: report_text }
   })
 }
+
+// A circle of 237 cells, which needs g to 24.3.
+const circle = `
+  {"name": "S", "nside": 256, "longitude": 0,
+   "filters": [{"name": "g", "depth": 24.3, "nights": 1, "max_seeing": 1.5}],
+   "seasons": [{"name": "A", "starts": "2026-01-01"}],
+   "regions": [{"name": "F", "shapes": [{"type": "circle", "ra": 10, "dec": 0, "radius": 2}]}]}
+  `
+
+const camera_header = "x,y,width,height,status,dead_since\n"
+const one_sensor = camera_header + "0,0,6,6,live,\n"
+const log_header = "id,version,time,ra,dec,rotation,filter,status,depth,seeing\n"
+
+// The logs are named log1.csv, log2.csv and so on.
+fn run_on(survey: Str, layout: Str, logs: [Text]) -> CommandResult {
+  write_file("survey.json", survey)
+  write_file("camera.csv", layout)
+  var names = ""
+  for at, log in logs {
+    write_file("log{at + 1}.csv", log)
+    names.add(" log{at + 1}.csv")
+  }
+
+  run_command("{inputs}{names}")
+}
+
+fn refused(message: Str) -> CommandResult {
+  CommandResult { exit_code: 1, stderr: "skydepth: {message}\n" }
+}
+
+const renamed_copy = "exposures 101 and 101_v2 have the same time and filter, but copies of an "
+  + "exposure must share one id"
+
+test "a copy under a new id is refused, and not counted twice" with scenarios {
+  log = log_header + """
+    101,1,2026-02-01T03:00:00Z,10,0,0,g,accepted,24,1
+    101_v2,2,2026-02-01T03:00:00Z,10,0,0,g,accepted,24,1
+    """
+  with_example(() => {
+    expect run_on(circle, one_sensor, [log]) == refused("log1.csv: {renamed_copy}, on line 3")
+  })
+}
+
+test "a renamed copy is refused whatever its log, zone, pointing and status" with scenarios {
+  first = log_header + "101,1,2026-02-01T03:00:00Z,10,0,0,g,accepted,24.5,1\n"
+  second = log_header + "101_v2,2,2026-01-31T23:00:00-04:00,10.0002,0,0,g,rejected,,\n"
+  with_example(() => {
+    expect run_on(circle, one_sensor, [first, second])
+      == refused("log2.csv: {renamed_copy}, on line 2")
+  })
+}
