@@ -13,6 +13,14 @@ pub data Observation { time: Moment, filter: Text, pointing: Pointing }
 pub data Exposure { observation: Observation, copies: List<Processing> }
 
 pub type Exposures { pub readonly by_id: Map<Text, Exposure> }
+  // One camera can't take two exposures in one filter at once.
+  claim every id, one in @by_id {
+    every other_id, other in @by_id {
+      id == other_id
+        or one.observation.filter != other.observation.filter
+        or one.observation.time != other.observation.time
+    }
+  }
 
 pub fn Exposures.new() -> Exposures { Exposures { by_id: Map() } }
 

@@ -1,3 +1,4 @@
+import random
 import tasks
 import ./helpers { refusal }
 
@@ -65,4 +66,50 @@ test "rows with different ids are different exposures, however alike the ids are
 
 test "a filter's name is kept as it's written" {
   expect read([header + first.replace(",g,", ",G,")]).by_id["e1"].observation.filter == "G"
+}
+
+data Drawn { id: Int, filter: Text, time: Moment }
+
+// There are few times and filters, so rows often share them. A third of the rows are true copies.
+fn random_rows(edit rng: random.Rng) -> List<Drawn> {
+  var rows = List<Drawn>()
+  for id in 0..2 + rng.below(8) {
+    is_copy = id > 0 and rng.below(3) == 0
+    rows.push(
+      if is_copy {
+        rows[rng.below(rows.size)]
+      } else {
+        delay = [0s, 1us, 1s, 1h][rng.below(4)]
+        Drawn { id, filter: ["g", "G", "r"][rng.below(3)], time: Moment.epoch() + delay }
+      }
+    )
+  }
+
+  rows
+}
+
+test "logs are refused just when two ids share a filter and an instant" (seed: u32) {
+  var rng = random.new(seed)
+  rows = random_rows(edit rng)
+  var logs: List<Text> = [header, header, header]
+  for row in rows {
+    written = time.Timestamp.of(row.time).format_with_offset([0, 60, -210][rng.below(3)])
+    (version, status) = (rng.below(3), ["accepted", "rejected"][rng.below(2)])
+    logs[rng.below(3)].add(
+      "{row.id},{version},{written},{row.id % 2},0,0,{row.filter},{status},23,1\n"
+    )
+  }
+
+  clashes = rows.flat_map(one => {
+    rows
+      .filter(other => other.id != one.id and (other.filter, other.time) == (one.filter, one.time))
+      .map(other => "exposures {one.id} and {other.id} have the same time and filter")
+  })
+
+  if clashes.is_empty() {
+    expect read(logs).by_id.size == Set.of(rows.map(row => row.id)).size
+  } else {
+    message = refusal(() => read(logs))
+    expect clashes.any(clash => message.starts_with(clash))
+  }
 }
