@@ -9,11 +9,9 @@
    copies that differ in time, filter, pointing or rotation are refused.
 3. **What is an exposure's "quality"?** It's taken to be its depth, its seeing, and whether the
    pipeline accepted it.
-4. **May a reprocessed copy have a new id?** Rows with different ids are different exposures, even
-   with the same time and pointing, so `101` and `101_v2` both count. They could be refused instead.
-5. **Should a log with no `seeing` column be refused, if the survey cuts on seeing?** Its exposures
+4. **Should a log with no `seeing` column be refused, if the survey cuts on seeing?** Its exposures
    just fail the cut. Columns' names are exact, so a `Seeing` or a `Version` is ignored.
-6. **Should the camera file say which rectangles are masks?** One with a `dead_since` that's only
+5. **Should the camera file say which rectangles are masks?** One with a `dead_since` that's only
    partly on a sensor could be a mask or another sensor, so it's refused. A `mask` status would
    settle that.
 
@@ -26,10 +24,13 @@
 5. Every promised cell is counted once, as finished or unfinished, and the seasons add up to the
    finished area.
 6. The order of the exposures doesn't change the report.
+7. No two exposures in a report share a filter and an instant.
 
 ## Other rules that a user would notice
 - Depths are rounded to 0.001 magnitude as they're read, and pointings, rotations and sensors' edges
   to 0.000001 degree. A stack that's exactly as deep as required meets the requirement.
+- Times are rounded down to the microsecond before they're compared, and a leap second is read as
+  the second after it.
 - A depth outside 5 to 35 is refused, since it's a placeholder such as 0 or 99. In a rejected row,
   the depth and the seeing may be any number, or blank.
 - A copy that fails the survey's cuts is left out, but withdraws no other copy. One with no seeing

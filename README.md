@@ -23,6 +23,9 @@ report, 1 for bad input, 2 for a bad command line and 3 if the report couldn't b
 - A night runs from noon to noon at the telescope, and has the date on which it starts.
 - Rows with the same id are copies of one exposure, and its deepest usable copy counts. A rejected
   copy withdraws its own version and earlier ones. [NOTES.md](NOTES.md) says why.
+- One camera can't take two exposures in one filter at once, so rows with different ids, the same
+  filter and the same instant are refused, whatever their status, pointing or log. Times must be
+  precise enough to tell exposures apart. A renamed copy with another time counts as another exposure.
 
 ## Input
 [example/](example) has one of each file. Angles are in degrees, and other CSV columns are ignored.
@@ -69,6 +72,7 @@ edges, on every size of grid.
 
 **Proved, for all inputs:**
 - The census has each cell of the grid once, and each exposure once, however many copies it has.
+- No two exposures share a filter and an instant.
 - Neither a new exposure nor another accepted copy takes depth or a night from any point on the sky.
   Reordering the exposures changes none of the census's counts.
 - An exposure's depth is that of one accepted copy which no rejection withdrew. Repeating or

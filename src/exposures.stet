@@ -12,7 +12,12 @@ pub data Observation { time: Moment, filter: Text, pointing: Pointing }
 
 pub data Exposure { observation: Observation, copies: List<Processing> }
 
-pub type Exposures { pub readonly by_id: Map<Text, Exposure> }
+// A filter and an instant, which no more than one exposure can have.
+data Slot { filter: Text, time: Moment }
+
+fn Observation.slot(self) -> Slot { Slot { filter: @filter, time: @time } }
+
+pub type Exposures { pub readonly by_id: Map<Text, Exposure>, id_by_slot: Map<Slot, Text> }
   // One camera can't take two exposures in one filter at once.
   claim every id, one in @by_id {
     every other_id, other in @by_id {
@@ -21,12 +26,22 @@ pub type Exposures { pub readonly by_id: Map<Text, Exposure> }
         or one.observation.time != other.observation.time
     }
   }
+  claim every id, exposure in @by_id { @id_by_slot.get(exposure.observation.slot()) == id }
+  claim every slot, id in @id_by_slot { @by_id.get(id)?.observation.slot() == slot }
 
-pub fn Exposures.new() -> Exposures { Exposures { by_id: Map() } }
+pub fn Exposures.new() -> Exposures { Exposures { by_id: Map(), id_by_slot: Map() } }
 
 pub fn Exposures.add(edit self, id: Str, observation: Observation, processing: Processing) {
-  // A copy joins its exposure, can't move it, and leaves every other exposure alone.
-  claim fails == ((old @by_id).get(id) is some(had) and had.observation != observation)
+  // A row is refused only if it would move its own exposure, or has another's filter and instant.
+  claim fails == any had_id, had in old @by_id {
+    if had_id == id {
+      had.observation != observation
+    } else {
+      had.observation.filter == observation.filter and had.observation.time == observation.time
+    }
+  }
+
+  // A copy joins its exposure, and leaves every other exposure alone.
   claim if succeeds {
     @by_id.get(id) is some(now)
       and now.observation == observation
@@ -37,12 +52,21 @@ pub fn Exposures.add(edit self, id: Str, observation: Observation, processing: P
     other == id or identical(@by_id.get(other), (old @by_id).get(other))
   }
 
+  slot = observation.slot()
+  if @id_by_slot.get(slot) is some(taken_by) and taken_by != id {
+    fail Invalid {
+      message: "exposures {taken_by} and {id} have the same time and filter, but copies of an "
+        + "exposure must share one id",
+    }
+  }
+
   edit exposure = @by_id.get_or_insert(id, Exposure { observation, copies: [] })
   if exposure.observation != observation {
     fail Invalid { message: "copies of exposure {id} differ in time, filter, pointing or rotation" }
   }
 
   exposure.copies.push(processing)
+  @id_by_slot[slot] = id
 }
 
 // Adds the rows of one log, which is CSV.
