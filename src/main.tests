@@ -118,3 +118,52 @@ test "a renamed copy is refused whatever its log, zone, pointing and status" wit
       == refused("log2.csv: {renamed_copy}, on line 2")
   })
 }
+
+const finished_circle = """
+  S
+  Finished:  12.43 deg² of 12.43 deg² (100.0%)
+  Cells:     237 of 237, at HEALPix nside 256
+  Exposures: 1 counted, 0 rejected or below the cuts
+  Copies:    1 extra, not counted again
+
+  Filter   Depth  Nights  Meets both   Share
+  g       24.300       1  12.43 deg²  100.0%
+
+  Season  Exposures  Newly finished    Finished   Share
+  A               1      12.43 deg²  12.43 deg²  100.0%
+
+  Every region is finished.
+
+  """
+
+const deep_row = "101,1,2026-02-01T03:00:00Z,10,0,0,g,accepted,24.5,1"
+
+test "a column is read whatever the case of its name" with scenarios {
+  layout = "{each("x,y,width,height,status", "X,Y,Width,Height,Status")},Dead_Since\n"
+    + "0,0,6,6,dead,2026-06-01\n"
+  log = """
+    {each("id,Version,time,ra,dec", "ID,Version,time,RA,Dec")},rotation,filter,status,depth,Seeing,b,B
+    101,1,2026-02-01T03:00:00Z,10,0,0,g,rejected,,,1,2
+    101,2,2026-02-01T03:00:00Z,10,0,0,g,accepted,24.5,1,1,2
+    """
+  with_example(() => {
+    expect run_on(circle, layout, [log]) == CommandResult { stdout: finished_circle }
+  })
+}
+
+test "two names for one column are refused" with scenarios {
+  log = log_header.replace("\n", ",DEPTH\n") + "{deep_row},22\n"
+  with_example(() => {
+    expect run_on(circle, one_sensor, [log])
+      == refused("log1.csv: the header has two columns named depth")
+  })
+}
+
+test "a log with no seeing column is refused where the survey cuts on seeing" with scenarios {
+  log = log_header.replace("seeing", "fwhm") + deep_row
+  with_example(() => {
+    expect run_on(circle, one_sensor, [log]) == refused(
+      "log1.csv: the header has no column named seeing, which filter g's max_seeing needs, on line 2"
+    )
+  })
+}
