@@ -4,6 +4,7 @@ import random
 import time
 import ./camera
 import ./exposures { Exposures }
+import ./helpers { refusal }
 import ./model { Filter, Place, Reached, Row, Sensor, Survey }
 import ./plan
 import ./report
@@ -168,25 +169,39 @@ fn plan_text(survey: Survey) -> Text {
     """
 }
 
-fn run(survey: Survey) -> Summary {
+fn layout_text(sensors: [Sensor]) -> Text {
   var layout = "x,y,width,height,status,dead_since\n"
-  for sensor in survey.sensors {
+  for sensor in sensors {
     status = if sensor.is_dead { "dead" } else { "live" }
     dead_since = sensor.dead_since.map(date_text) else ""
     layout.add("{sensor.x},{sensor.y},{sensor.width},{sensor.height},{status},{dead_since}\n")
   }
 
+  layout
+}
+
+fn log_text(rows: [Row]) -> Text {
   var log = "id,version,time,ra,dec,rotation,filter,status,depth,seeing\n"
-  for row in survey.rows {
+  for row in rows {
     status = if row.is_accepted { "accepted" } else { "rejected" }
     seeing = row.seeing.map(width => "{width}") else ""
     log.add("{row.id},{row.version},{Moment.from_seconds(row.second)},{row.place.ra},")
     log.add("{row.place.dec},{row.rotation},{row.filter},{status},{row.depth},{seeing}\n")
   }
 
+  log
+}
+
+// Takes only the plan from the survey.
+fn run_files(survey: Survey, layout: Str, logs: [Text]) -> Summary {
+  promised = plan.parse(plan_text(survey))
   var logged = Exposures.new()
-  logged.add_log(log)
-  summary.summarize(plan.parse(plan_text(survey)), camera.parse(layout), logged)
+  for log in logs { logged.add_log(log) }
+  summary.summarize(promised, camera.parse(layout), logged)
+}
+
+fn run(survey: Survey) -> Summary {
+  run_files(survey, layout_text(survey.sensors), [log_text(survey.rows)])
 }
 
 test "the summary matches the slow model" {
@@ -339,4 +354,58 @@ test "an accepted exposure or copy never undoes progress" (seed: u16, site: Site
 
   for at, season in before.seasons { expect after.seasons[at].finished >= season.finished }
   for at, filter in before.filters { expect after.filters[at].met >= filter.met }
+}
+
+// Adds columns of zeros to a file, and writes each name in lower, upper or mixed case.
+fn with_random_case(edit rng: random.Rng, file: Str, added: [Text]) -> Text {
+  lines = file.lines()
+  var names = List<Text>()
+  for name in ([copy lines[0]] + added).join(",").split(',') {
+    capitals = [0, name.size, rng.below(name.size)][rng.below(3)]
+    names.push(name[..capitals].upper_ascii() + name[capitals..])
+  }
+
+  rows = lines[1..].map(line => line + ",0".repeat(added.size))
+  "{names.join(",")}\n{rows.join("\n")}"
+}
+
+test "the case of the columns' names changes nothing" (seed: u16, site: Site) {
+  var rng = random.new(seed)
+  survey = random_survey(edit rng, site)
+  layout = with_random_case(edit rng, layout_text(survey.sensors), ["b", "b"])
+  log = with_random_case(edit rng, log_text(survey.rows), ["b", "b"])
+  expect run_files(survey, layout, [log]) == run(survey)
+}
+
+test "any column that's read is refused if it's there twice, in any case" (seed: u16) {
+  var rng = random.new(seed)
+  survey = random_survey(edit rng, :north_pole)
+  var files = [layout_text(survey.sensors), log_text(survey.rows)]
+  edit file = files[rng.below(2)]
+  columns = file.lines()[0].split(',').list()
+  repeated: Text = columns[rng.below(columns.size)]
+  file = with_random_case(edit rng, file, [repeated])
+  expect refusal(() => run_files(survey, files[0], [files[1]]))
+    == "the header has two columns named {repeated}"
+}
+
+test "a log that loses its seeing column is refused, or changes nothing" (seed: u16, site: Site) {
+  var rng = random.new(seed)
+  var survey = random_survey(edit rng, site)
+  rng.shuffle(edit survey.rows)
+  count = rng.below(6)
+  (moved, kept) = (survey.rows[..count], survey.rows[count..])
+  logs = [log_text(kept), log_text(moved).replace("seeing", "fwhm")]
+  needing = moved.first_where(
+    row => row.is_accepted and survey.filters.any(filter => {
+      filter.name == row.filter and filter.max_seeing is not none
+    })
+  )
+
+  if needing is some(row) {
+    expect refusal(() => run_files(survey, layout_text(survey.sensors), logs))
+      .starts_with("the header has no column named seeing, which filter {row.filter}'s")
+  } else {
+    expect run_files(survey, layout_text(survey.sensors), logs) == run(survey)
+  }
 }
