@@ -10,7 +10,7 @@
 3. **What is an exposure's "quality"?** It's taken to be its depth, its seeing, and whether the
    pipeline accepted it.
 4. **Should a log with no `seeing` column be refused, if the survey cuts on seeing?** Its exposures
-   just fail the cut. Columns' names are exact, so a `Seeing` or a `Version` is ignored.
+   just fail the cut.
 5. **Should the camera file say which rectangles are masks?** One with a `dead_since` that's only
    partly on a sensor could be a mask or another sensor, so it's refused. A `mask` status would
    settle that.
@@ -25,6 +25,7 @@
    finished area.
 6. The order of the exposures doesn't change the report.
 7. No two exposures in a report share a filter and an instant.
+8. The case of a column's name never changes a report.
 
 ## Other rules that a user would notice
 - Depths are rounded to 0.001 magnitude as they're read, and pointings, rotations and sensors' edges
@@ -43,6 +44,7 @@
 - A box includes its western and southern edges, and not the other two. One with no width is refused,
   and that includes one from 360 to 0.
 - A circle includes its edge. A sensor includes its edges at low x and y, and not the other two.
+- An ignored column's name may be repeated, even in the same case.
 - Ids and filters' names are compared exactly, so `g` and `G` are different filters.
 - Regions with the same area left are ranked in the survey file's order.
 - Percentages are rounded down, and a shortfall in depth is never shown as less than 0.001.

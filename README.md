@@ -29,6 +29,8 @@ report, 1 for bad input, 2 for a bad command line and 3 if the report couldn't b
 
 ## Input
 [example/](example) has one of each file. Angles are in degrees, and other CSV columns are ignored.
+Columns' names are matched without regard to the case of A to Z, but values are exact. A header with
+two names for one of these columns, such as `depth` and `DEPTH`, is refused.
 
 | Survey (JSON) | |
 |-|-|

@@ -25,6 +25,21 @@ test "the version and the seeing may be left out, and other columns are ignored"
   expect read([log]).by_id["e1"].copies == [:accepted(1, Quality { depth: 23_000, seeing: none })]
 }
 
+test "a name is matched past a byte-order mark, quotes and spaces, and lines keep their numbers" {
+  log = "\u{FEFF}\r\n\"ID\", Version ,time,ra,dec,rotation,filter,status,depth,SEEING,\"a\nb\"\r\n"
+    + first.replace("\n", ",0\r\n")
+  expect read([log]).by_id["e1"].copies == read([header + first]).by_id["e1"].copies
+  expect refusal(() => read([log.replace("23.5", "")]))
+    == "an accepted exposure needs a depth, on line 4"
+}
+
+test "only A to Z lose their case, and only in the header" {
+  expect refusal(() => read([header.replace("id", "İD") + first]))
+    == "the header has no column named id"
+  expect refusal(() => read([header + first.replace("accepted", "Accepted")]))
+    == "status: must be one of the allowed values (accepted, rejected), on line 2"
+}
+
 test "a copy can't change what the telescope did" {
   (was, now) = each(("T03", "T04"), ("360", "359"), ("-30", "-31"), ("-90", "90"), (",g,", ",r,"))
   expect refusal(() => read([header + first + first.replace(was, now)]))

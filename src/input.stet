@@ -13,11 +13,16 @@ pub fn each_row<Row: csv.Csv + Owned>(
   if text.is_blank() { fail Invalid { message: "the file is empty" } }
 
   options = csv.RecordOptions { allow_missing: optional_columns, trim_cells: true }
-  var reader = csv.named_reader(text, ',') catch e { fail Invalid { message: "{e}" } }
+  columns = csv.column_names<Row>()
+  renamed = with_exact_names(text, columns) catch csv.ParseError(e) {
+    fail Invalid { message: "{e}" }
+  }
+
+  var reader = csv.named_reader(renamed, ',') catch e { fail Invalid { message: "{e}" } }
 
   // Without this, any file of one line would pass for a header with no rows.
-  for column in csv.column_names<Row>() {
-    if optional_columns.has(column) or reader.names.any(name => name.trim() == column) { continue }
+  for column in columns {
+    if optional_columns.has(column) or reader.names.has(column) { continue }
     fail Invalid { message: "the header has no column named {column}" }
   }
 
@@ -26,5 +31,30 @@ pub fn each_row<Row: csv.Csv + Owned>(
     handle(row) catch e {
       fail Invalid { message: "{e.message}, on line {reader.line}" }
     }
+  }
+}
+
+// Rewrites the header so that each of `columns` has just that name, whatever its case was. The
+// other names are numbered, since the CSV reader would refuse `b` and `b`, though not `b` and `B`.
+fn with_exact_names(text: Str, columns: [Text]) -> Text {
+  var header = csv.reader(text, ',')
+  if not header.next() { return text }
+
+  var found = Set<Text>(), changes = List<csv.Change>()
+  for at, written in header.row {
+    name = written.trim_chars(ascii_set(" \t")).lower_ascii()
+    if columns.has(name) {
+      if found.has(name) {
+        fail Invalid { message: "the header has two columns named {name}" }
+      }
+
+      found.add(name)
+    }
+
+    changes.push(:set(header.row_number, at, if columns.has(name) { name } else { "{at} {name}" }))
+  }
+
+  csv.with_changes(text, csv.Writer.for_programs(','), changes) catch csv.MissingRow(_) {
+    panic("the header was just read")
   }
 }
