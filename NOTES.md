@@ -9,9 +9,7 @@
    copies that differ in time, filter, pointing or rotation are refused.
 3. **What is an exposure's "quality"?** It's taken to be its depth, its seeing, and whether the
    pipeline accepted it.
-4. **Should a log with no `seeing` column be refused, if the survey cuts on seeing?** Its exposures
-   just fail the cut.
-5. **Should the camera file say which rectangles are masks?** One with a `dead_since` that's only
+4. **Should the camera file say which rectangles are masks?** One with a `dead_since` that's only
    partly on a sensor could be a mask or another sensor, so it's refused. A `mask` status would
    settle that.
 
@@ -34,8 +32,7 @@
   the second after it.
 - A depth outside 5 to 35 is refused, since it's a placeholder such as 0 or 99. In a rejected row,
   the depth and the seeing may be any number, or blank.
-- A copy that fails the survey's cuts is left out, but withdraws no other copy. One with no seeing
-  fails a cut on seeing.
+- A copy that fails the survey's cuts is left out, but withdraws no other copy.
 - A copy is credited to the night when the exposure was taken, so reprocessing can change a past
   season's figures.
 - An exposure that would count, but was taken before the first season, is refused. The last season

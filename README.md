@@ -53,7 +53,8 @@ two names for one of these columns, such as `depth` and `DEPTH`, is refused.
 | `ra`, `dec`, `rotation` | The pointing, and the angle of the camera's y axis east of north |
 | `filter` | Exposures in a filter that the survey doesn't require are set aside |
 | `status` | `accepted` or `rejected` |
-| `depth`, `seeing` | The faintest detectable magnitude, and optionally the seeing in arcseconds |
+| `depth` | The faintest detectable magnitude |
+| `seeing` | In arcseconds. A blank one fails a `max_seeing` cut. A log without this column is refused if it has an accepted row in a filter with `max_seeing` |
 
 Two million exposures of a 196-sensor camera, over half the sky at nside 1024, took a minute and a
 half on four cores, and 1.2 GB. Doubling nside takes about four times as long.

@@ -206,7 +206,7 @@ pub fn parse(text: Str) -> Camera {
   claim if succeeds { masks_fill_no_gap(result.sensors) }
 
   var sensors = List<Sensor>()
-  input.each_row<Row>(text, ["dead_since"], row => sensors.push(row.sensor()))
+  input.each_row<Row>(text, ["dead_since"], (row, _) => sensors.push(row.sensor()))
   if sensors.is_empty() { fail Invalid { message: "the camera has no sensors" } }
   if ambiguous_rectangle(sensors) is some(found) {
     x = sky.degrees((found.low.x + found.high.x) / 2)

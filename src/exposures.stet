@@ -4,6 +4,7 @@ import time
 import ./copies { Processing, Quality, Seeing }
 import ./depth { Magnitude }
 import ./input { Invalid }
+import ./plan { Filter }
 import ./pointing { Pointing }
 import ./sky
 
@@ -69,9 +70,18 @@ pub fn Exposures.add(edit self, id: Str, observation: Observation, processing: P
   @id_by_slot[slot] = id
 }
 
-// Adds the rows of one log, which is CSV.
-pub fn Exposures.add_log(edit self, text: Str) {
-  input.each_row<Row>(text, ["version", "seeing"], row => {
+// Adds the rows of one log, which is CSV. It needs a seeing column only if one of `filters` would
+// cut its rows on seeing.
+pub fn Exposures.add_log(edit self, text: Str, filters: [Filter]) {
+  needing_seeing = Set.of(filters.filter(one => one.max_seeing is not none).map(one => one.name))
+  input.each_row<Row>(text, ["version", "seeing"], (row, missing) => {
+    if missing.has("seeing") and row.status is :accepted and needing_seeing.has(row.filter) {
+      fail Invalid {
+        message: "the header has no column named seeing, which filter {row.filter}'s "
+          + "max_seeing needs",
+      }
+    }
+
     @add(row.id, row.observation(), row.processing())
   })
 }

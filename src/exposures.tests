@@ -7,7 +7,7 @@ const first = "e1,1,2026-03-02T03:00:00Z,360,-30,-90,g,accepted,23.5,0.9\n"
 
 fn read(logs: [Text]) -> Exposures {
   var exposures = Exposures.new()
-  for log in logs { exposures.add_log(log) }
+  for log in logs { exposures.add_log(log, filters: []) }
   exposures
 }
 

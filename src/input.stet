@@ -4,11 +4,12 @@ import csv
 // What's wrong with a file, in words for the user.
 pub data Invalid { message: Text }
 
-// Decodes each row of a CSV file and passes it on. Any failure is given the row's line number.
+// Decodes each row of a CSV file and passes it on, with the optional columns that the file lacks.
+// Any failure is given the row's line number.
 pub fn each_row<Row: csv.Csv + Owned>(
   text: Str,
   optional_columns: [Str],
-  handle: fn(Row) fails Invalid,
+  handle: fn(Row, [Str]) fails Invalid,
 ) {
   if text.is_blank() { fail Invalid { message: "the file is empty" } }
 
@@ -26,9 +27,10 @@ pub fn each_row<Row: csv.Csv + Owned>(
     fail Invalid { message: "the header has no column named {column}" }
   }
 
+  missing = optional_columns.filter(column => not reader.names.has(column))
   while (reader.next() catch e { fail Invalid { message: "{e}" } }) {
     row = reader.decode<Row>(options) catch e { fail Invalid { message: "{e}" } }
-    handle(row) catch e {
+    handle(row, missing) catch e {
       fail Invalid { message: "{e.message}, on line {reader.line}" }
     }
   }

@@ -33,7 +33,7 @@ fn summarize_files(options: Options) -> Summary {
   promised = load(options.survey, plan.parse)
   layout = load(options.camera, camera.parse)
   var logged = Exposures.new()
-  for log in options.logs { load(log, text => logged.add_log(text)) }
+  for log in options.logs { load(log, text => logged.add_log(text, promised.filters)) }
   summary.summarize(promised, layout, logged)
 }
 

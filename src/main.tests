@@ -167,3 +167,40 @@ test "a log with no seeing column is refused where the survey cuts on seeing" wi
     )
   })
 }
+
+fn circle_with_r() -> Text {
+  circle.replace("1.5}", `1.5}, {"name": "r", "depth": 24, "nights": 1}`)
+}
+
+test "a seeing may be blank, or its column left out where no cut needs it" with scenarios {
+  first = log_header + """
+    101,1,2026-02-01T03:00:00Z,10,0,0,g,accepted,24,1
+    102,1,2026-02-01T03:00:01Z,10,0,0,g,accepted,24,1
+    104,1,2026-02-02T03:00:00Z,10,0,0,g,accepted,24,
+    """
+  second = """
+    id,time,ra,dec,rotation,filter,status,depth
+    103,2026-02-01T03:00:00Z,10,0,0,r,accepted,24
+    105,2026-02-03T03:00:00Z,10,0,0,g,rejected,
+    """
+  stdout = """
+    S
+    Finished:  12.43 deg² of 12.43 deg² (100.0%)
+    Cells:     237 of 237, at HEALPix nside 256
+    Exposures: 3 counted, 2 rejected or below the cuts
+    Copies:    0 extra, not counted again
+
+    Filter   Depth  Nights  Meets both   Share
+    g       24.300       1  12.43 deg²  100.0%
+    r       24.000       1  12.43 deg²  100.0%
+
+    Season  Exposures  Newly finished    Finished   Share
+    A               3      12.43 deg²  12.43 deg²  100.0%
+
+    Every region is finished.
+
+    """
+  with_example(() => {
+    expect run_on(circle_with_r(), one_sensor, [first, second]) == CommandResult { stdout }
+  })
+}

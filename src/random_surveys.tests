@@ -196,7 +196,7 @@ fn log_text(rows: [Row]) -> Text {
 fn run_files(survey: Survey, layout: Str, logs: [Text]) -> Summary {
   promised = plan.parse(plan_text(survey))
   var logged = Exposures.new()
-  for log in logs { logged.add_log(log) }
+  for log in logs { logged.add_log(log, promised.filters) }
   summary.summarize(promised, camera.parse(layout), logged)
 }
 

@@ -9,9 +9,13 @@ const survey = `
   `
 
 fn select_rows(rows: Str) -> Selection {
+  promised = plan.parse(survey)
   var logged = Exposures.new()
-  logged.add_log("id,version,time,ra,dec,rotation,filter,status,depth,seeing\n{rows}")
-  select(logged, plan.parse(survey))
+  logged.add_log(
+    "id,version,time,ra,dec,rotation,filter,status,depth,seeing\n{rows}",
+    promised.filters,
+  )
+  select(logged, promised)
 }
 
 test "each exposure is counted once, or set aside with a reason" {

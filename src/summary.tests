@@ -12,9 +12,10 @@ const equator = `
   `
 
 fn summarize_rows(plan_text: Str, rows: Str) -> Summary {
+  promised = plan.parse(plan_text)
   var logged = Exposures.new()
-  logged.add_log("id,time,ra,dec,rotation,filter,status,depth\n{rows}")
-  summarize(plan.parse(plan_text), camera.parse("x,y,width,height,status\n0,0,1,1,live"), logged)
+  logged.add_log("id,time,ra,dec,rotation,filter,status,depth\n{rows}", promised.filters)
+  summarize(promised, camera.parse("x,y,width,height,status\n0,0,1,1,live"), logged)
 }
 
 test "a survey that was worked out by hand" {
