@@ -204,3 +204,77 @@ test "a seeing may be blank, or its column left out where no cut needs it" with 
     expect run_on(circle_with_r(), one_sensor, [first, second]) == CommandResult { stdout }
   })
 }
+
+test "a mask lies across a gap, from the noon that starts its night" with scenarios {
+  layout = camera_header + """
+    -1.6,0,2.8,6,live,
+    1.6,0,2.8,6,live,
+    0,0,2,2,mask,2026-06-01
+    """
+  log = log_header + """
+    101,1,2026-06-01T11:59:59Z,10,0,0,g,accepted,24.5,1
+    102,1,2026-06-01T12:00:00Z,10,0,0,r,accepted,24.5,1
+    """
+  stdout = """
+    S
+    Finished:  7.55 deg² of 12.43 deg² (60.7%)
+    Cells:     144 of 237, at HEALPix nside 256
+    Exposures: 2 counted, 0 rejected or below the cuts
+    Copies:    0 extra, not counted again
+
+    Filter   Depth  Nights  Meets both  Share
+    g       24.300       1  10.28 deg²  82.7%
+    r       24.000       1   7.55 deg²  60.7%
+
+    Season  Exposures  Newly finished   Finished  Share
+    A               2       7.55 deg²  7.55 deg²  60.7%
+
+    Unfinished regions, with the most area left first
+    1. F: 4.88 deg² left of 12.43 deg² (60.7% finished)
+       g falls short on 2.15 deg²
+         2.15 deg² has no usable exposure
+       r falls short on 4.88 deg²
+         4.88 deg² has no usable exposure
+
+    """
+  with_example(() => {
+    expect run_on(circle_with_r(), layout, [log]) == CommandResult { stdout }
+  })
+}
+
+const dying_pair = camera_header + "-1.6,0,2.8,6,dead,2026-09-01\n1.6,0,2.8,6,dead,2026-09-01\n"
+
+test "a mask over the whole camera fills no gap before its date" with scenarios {
+  log = log_header + deep_row
+  with_example(() => {
+    unmasked = run_on(circle, dying_pair, [log])
+    expect unmasked.stdout.contains("196 of 237")
+    expect run_on(circle, dying_pair + "0,0,6,6,mask,2026-06-01\n", [log]) == unmasked
+  })
+}
+
+test "a mask with no date always blocks, and may overlap another" with scenarios {
+  layout = dying_pair + "0,0,6,6,mask,2026-06-01\n0,2,8,2,mask,\n"
+  stdout = """
+    S
+    Finished:  8.39 deg² of 12.43 deg² (67.5%)
+    Cells:     160 of 237, at HEALPix nside 256
+    Exposures: 1 counted, 0 rejected or below the cuts
+    Copies:    0 extra, not counted again
+
+    Filter   Depth  Nights  Meets both  Share
+    g       24.300       1   8.39 deg²  67.5%
+
+    Season  Exposures  Newly finished   Finished  Share
+    A               1       8.39 deg²  8.39 deg²  67.5%
+
+    Unfinished regions, with the most area left first
+    1. F: 4.04 deg² left of 12.43 deg² (67.5% finished)
+       g falls short on 4.04 deg²
+         4.04 deg² has no usable exposure
+
+    """
+  with_example(() => {
+    expect run_on(circle, layout, [log_header + deep_row]) == CommandResult { stdout }
+  })
+}
