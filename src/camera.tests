@@ -19,7 +19,7 @@ test "only a working sensor records light" {
   expect not camera.records(point_at(50.0, 0.0), 0)
 }
 
-test "a dead rectangle masks part of a live sensor" {
+test "a dead rectangle blocks part of a live sensor" {
   camera = parse(layout)
   expect not camera.records(point_at(0.8, 0.25), 0)
   expect camera.records(point_at(0.8, -0.25), 0)
@@ -59,14 +59,14 @@ test "a sensor includes its low edges, and not its high ones" {
   expect camera.records(Point { x: 500_000, y: offset }, 0) == is_on
 }
 
-test "a mask with a date can't fill the gap between two sensors" {
+test "a dead rectangle with a date can't fill the gap between two sensors" {
   rows = "a,-0.6,0,1,2,live,\nb,0.6,0,1,2,live,\nboth,0,0,2.2,2,dead,2027-01-01"
   expect refusal(() => parse(header + rows))
     == "the rectangle at x 0, y 0 has a dead_since date, so it must lie within one sensor or "
       + "clear of the others"
 }
 
-test "a sensor that died may touch the others, and a mask with no date may lie anywhere" {
+test "a sensor that died may touch the others, and a dead rectangle with no date may lie anywhere" {
   camera = parse(
     header + """
       live,   -1, 0, 1, 1,   live,
@@ -90,7 +90,7 @@ fn random_mosaic(edit rng: random.Rng) -> List<Text> {
   })
 }
 
-test "a mask only ever takes light away, from its own place and date" (seed: u32) {
+test "a dead patch only ever takes light away, from its own place and date" (seed: u32) {
   var rng = random.new(seed)
   var rows = random_mosaic(edit rng)
   unmasked = parse(header + rows.join("\n"))
@@ -98,7 +98,7 @@ test "a mask only ever takes light away, from its own place and date" (seed: u32
   // It's smaller than a sensor, and its center is on one.
   (x, y) = ([-4, -3, -2, 2, 3, 4][rng.below(6)], [-4, -3, -2, 2, 3, 4][rng.below(6)])
   (width, height, first_night) = (1 + rng.below(3), 1 + rng.below(3), 9 + rng.below(20))
-  rows.push("mask,{x},{y},{width},{height},dead,1970-01-{first_night + 1}")
+  rows.push("patch,{x},{y},{width},{height},dead,1970-01-{first_night + 1}")
   rng.shuffle(edit rows)
   masked = parse(header + rows.join("\n")) catch _ {
     expect (width == 3 and x.abs() != 3) or (height == 3 and y.abs() != 3)  // It overhangs.
@@ -115,6 +115,64 @@ test "a mask only ever takes light away, from its own place and date" (seed: u32
         == (unmasked.records(point, night) and not (is_under and night >= first_night))
     }
   }
+}
+
+// In whole degrees, so that edges often meet. It may be much larger than the mosaic.
+data Rectangle { x: Int, y: Int, width: Int, height: Int, first_night: Int? }
+
+fn random_rectangle(edit rng: random.Rng) -> Rectangle {
+  largest = [3, 12, 180][rng.below(3)]
+  Rectangle {
+    x: rng.below(15) - 7,
+    y: rng.below(15) - 7,
+    width: 1 + rng.below(largest),
+    height: 1 + rng.below(largest),
+    first_night: if rng.below(4) == 0 { none } else { 9 + rng.below(20) },
+  }
+}
+
+fn Rectangle.row(self, status: Str) -> Text {
+  date = @first_night.map(night => "1970-01-{night + 1}") else ""
+  "drawn,{@x},{@y},{@width},{@height},{status},{date}"
+}
+
+// The place is in half degrees.
+fn Rectangle.blocks(self, column: Int, row: Int, night: Int) -> Bool {
+  -@width <= column - 2 * @x < @width
+    and -@height <= row - 2 * @y < @height
+    and night >= (@first_night else night)
+}
+
+test "masks take light only from their own places and dates, and add none" (seed: u32) {
+  var rng = random.new(seed)
+  var rows = random_mosaic(edit rng)
+  unmasked = parse(header + rows.join("\n"))
+  masks = List.filled_by(1 + rng.below(3), _ => random_rectangle(edit rng))
+  rows += masks.map(mask => mask.row("mask"))
+  rng.shuffle(edit rows)
+  masked = parse(header + rows.join("\n"))
+
+  for column in -14..14 {
+    for row in -14..14 {
+      (point, night) = (point_at(F64(column) / 2.0, F64(row) / 2.0), rng.below(30))
+      expect masked.records(point, night)
+        == (unmasked.records(point, night)
+          and not masks.any(mask => mask.blocks(column, row, night)))
+    }
+  }
+}
+
+test "masks never change whether a layout is refused, or why" (seed: u32) {
+  var rng = random.new(seed)
+  var rows = if rng.below(2) == 0 { random_mosaic(edit rng) } else { [] }
+  for _ in 0..rng.below(3) { rows.push(random_rectangle(edit rng).row("dead")) }
+  unmasked = refusal(() => parse(header + rows.join("\n")))
+  for _ in 0..1 + rng.below(3) {
+    mask = random_rectangle(edit rng).row("mask")
+    rows.insert(rng.below(rows.size + 1), mask)
+  }
+
+  expect refusal(() => parse(header + rows.join("\n"))) == unmasked
 }
 
 test "sensors that touch at half a microdegree leave no crack" {

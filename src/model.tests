@@ -16,8 +16,10 @@ pub data Row {
   seeing: F64?,
 }
 
+pub type Status = live | dead | mask
+
 // A night is the day number of its date.
-pub data Sensor { x: F64, y: F64, width: F64, height: F64, is_dead: Bool, dead_since: Int? = none }
+pub data Sensor { x: F64, y: F64, width: F64, height: F64, status: Status, dead_since: Int? = none }
 
 pub data Filter { name: Text, depth: F64, nights: Int, max_seeing: F64?, min_exposure_depth: F64? }
 
@@ -93,8 +95,8 @@ fn Survey.saw(self, row: Row, cell: Place) -> Bool {
   )
   night = @night_of(row)
   ahead > 0.0
-    and not under.is_empty()
-    and not under.any(sensor => sensor.is_dead and night >= (sensor.dead_since else night))
+    and under.any(sensor => sensor.status != :mask)
+    and not under.any(sensor => sensor.status != :live and night >= (sensor.dead_since else night))
 }
 
 // The best usable row of each exposure in a filter.

@@ -5,7 +5,7 @@ import time
 import ./camera
 import ./exposures { Exposures }
 import ./helpers { refusal }
-import ./model { Filter, Place, Reached, Row, Sensor, Survey }
+import ./model { Filter, Place, Reached, Row, Sensor, Status, Survey }
 import ./plan
 import ./report
 import ./summary { FilterLack, Summary }
@@ -70,14 +70,27 @@ fn random_filter(edit rng: random.Rng, name: Str) -> Filter {
   }
 }
 
-// One sensor is dead, one dies partway through, and so does a patch in the middle.
+// It may be anywhere on the camera, or hang off it.
+fn random_mask(edit rng: random.Rng, radius: F64, first_night: Int) -> Sensor {
+  Sensor {
+    x: between(edit rng, -0.8, 0.8) * radius,
+    y: between(edit rng, -0.8, 0.8) * radius,
+    width: between(edit rng, 0.05, 0.6) * radius,
+    height: between(edit rng, 0.05, 0.6) * radius,
+    status: :mask,
+    dead_since: if rng.below(3) == 0 { none } else { first_night + rng.below(nights_observed) },
+  }
+}
+
+// One sensor is dead, one dies partway through, and so does a patch in the middle. There are two
+// masks.
 fn random_sensors(edit rng: random.Rng, radius: F64, first_night: Int) -> List<Sensor> {
   var sensors = List.filled_by(9, at => Sensor {
     x: F64(at % 3 - 1) * radius * 0.5,
     y: F64(at / 3 - 1) * radius * 0.4,
     width: between(edit rng, 0.4, 0.55) * radius,
     height: between(edit rng, 0.3, 0.45) * radius,
-    is_dead: at is 2 | 3,
+    status: if at is 2 | 3 { :dead } else { :live },
     dead_since: if at == 3 { first_night + rng.below(nights_observed) } else { none },
   })
 
@@ -88,9 +101,20 @@ fn random_sensors(edit rng: random.Rng, radius: F64, first_night: Int) -> List<S
   sensors.push(Sensor {
     ..sensors[4],
     width: 0.2 * radius,
-    is_dead: true,
+    status: :dead,
     dead_since: first_night + rng.below(nights_observed),
   })
+
+  // This one reaches from the dying sensor across the gaps, and onto its neighbors.
+  sensors.push(Sensor {
+    ..sensors[3],
+    width: between(edit rng, 0.62, 0.7) * radius,
+    height: between(edit rng, 0.52, 0.6) * radius,
+    status: :mask,
+    dead_since: first_night + rng.below(nights_observed),
+  })
+
+  sensors.push(random_mask(edit rng, radius, first_night))
 
   rng.shuffle(edit sensors)
   sensors
@@ -172,9 +196,10 @@ fn plan_text(survey: Survey) -> Text {
 fn layout_text(sensors: [Sensor]) -> Text {
   var layout = "x,y,width,height,status,dead_since\n"
   for sensor in sensors {
-    status = if sensor.is_dead { "dead" } else { "live" }
     dead_since = sensor.dead_since.map(date_text) else ""
-    layout.add("{sensor.x},{sensor.y},{sensor.width},{sensor.height},{status},{dead_since}\n")
+    layout.add(
+      "{sensor.x},{sensor.y},{sensor.width},{sensor.height},{sensor.status},{dead_since}\n"
+    )
   }
 
   layout
@@ -314,15 +339,19 @@ test "reprocessing every exposure, no deeper, adds only copies" (seed: u16, site
   expect run(survey) == expected
 }
 
-test "rejected exposures, or a dead camera, leave every cell unobserved" (seed: u16, site: Site) {
+test "rejected exposures, or a dead or masked camera, leave every cell unobserved" (
+  seed: u16,
+  site: Site,
+) {
   var rng = random.new(seed)
   var survey = random_survey(edit rng, site)
-  if each(true, false) {
-    survey.rows += survey.rows.map(row => Row { ..row, is_accepted: false })
+  cover: Status? = each(none, :dead, :mask)
+  if cover is some(status) {
+    survey.sensors += survey.sensors
+      .filter(sensor => sensor.status != :mask)
+      .map(sensor => Sensor { ..sensor, status, dead_since: survey.seasons[0] })
   } else {
-    survey.sensors += survey.sensors.map(sensor => {
-      Sensor { ..sensor, is_dead: true, dead_since: survey.seasons[0] }
-    })
+    survey.rows += survey.rows.map(row => Row { ..row, is_accepted: false })
   }
 
   found = run(survey)
@@ -354,6 +383,18 @@ test "an accepted exposure or copy never undoes progress" (seed: u16, site: Site
 
   for at, season in before.seasons { expect after.seasons[at].finished >= season.finished }
   for at, filter in before.filters { expect after.filters[at].met >= filter.met }
+}
+
+test "a mask never adds progress" (seed: u16, site: Site) {
+  var rng = random.new(seed)
+  var survey = random_survey(edit rng, site)
+  before = run(survey)
+  survey.sensors.push(random_mask(edit rng, survey.radius, survey.seasons[0]))
+  rng.shuffle(edit survey.sensors)
+  after = run(survey)
+
+  for at, season in before.seasons { expect after.seasons[at].finished <= season.finished }
+  for at, filter in before.filters { expect after.filters[at].met <= filter.met }
 }
 
 // Adds columns of zeros to a file, and writes each name in lower, upper or mixed case.
