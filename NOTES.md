@@ -9,21 +9,19 @@
    copies that differ in time, filter, pointing or rotation are refused.
 3. **What is an exposure's "quality"?** It's taken to be its depth, its seeing, and whether the
    pipeline accepted it.
-4. **Should the camera file say which rectangles are masks?** One with a `dead_since` that's only
-   partly on a sensor could be a mask or another sensor, so it's refused. A `mask` status would
-   settle that.
 
 ## Rules that must always hold
 1. A cell is finished exactly when every required filter has both its depth and its number of
    separate nights.
 2. An exposure counts once, however many reprocessed copies of it there are.
 3. Adding an accepted exposure never reduces depth, even near a pole or where right ascension wraps.
-4. Sky that fell in a gap, on a dead sensor or in a rejected exposure gets no credit.
+4. Sky that fell in a gap, on a dead sensor, under a mask or in a rejected exposure gets no credit.
 5. Every promised cell is counted once, as finished or unfinished, and the seasons add up to the
    finished area.
 6. The order of the exposures doesn't change the report.
 7. No two exposures in a report share a filter and an instant.
 8. The case of a column's name never changes a report.
+9. Adding a mask never gives any cell more depth or nights.
 
 ## Other rules that a user would notice
 - Depths are rounded to 0.001 magnitude as they're read, and pointings, rotations and sensors' edges
@@ -40,7 +38,8 @@
 - A region that holds no cell's center is refused, since it would otherwise look finished.
 - A box includes its western and southern edges, and not the other two. One with no width is refused,
   and that includes one from 360 to 0.
-- A circle includes its edge. A sensor includes its edges at low x and y, and not the other two.
+- A circle includes its edge. A sensor or a mask includes its edges at low x and y, and not the
+  other two.
 - An ignored column's name may be repeated, even in the same case.
 - Ids and filters' names are compared exactly, so `g` and `G` are different filters.
 - Regions with the same area left are ranked in the survey file's order.

@@ -42,9 +42,13 @@ two names for one of these columns, such as `depth` and `DEPTH`, is refused.
 
 | Camera (CSV) | |
 |-|-|
-| `x`, `y`, `width`, `height` | A sensor's center and size, on the tangent plane. At rotation 0, x is east and y is north. Whatever no sensor covers is a gap |
-| `status` | `live` or `dead`. A dead rectangle may also mask part of a live sensor |
-| `dead_since` | Optional: the first night on which a dead sensor didn't work. A rectangle with this date must lie within one sensor, or clear of the others |
+| `x`, `y`, `width`, `height` | A sensor's or a mask's center and size, on the tangent plane. At rotation 0, x is east and y is north. Whatever no sensor covers is a gap |
+| `status` | `live`, `dead` or `mask`. A `dead` rectangle may also be part of a live sensor. A `mask` never records light, and blocks whatever is under it. It may overlap any sensors, gaps and masks, but a camera of masks alone is refused |
+| `dead_since` | Optional: the first night on which a `dead` or `mask` rectangle blocks light. Without it, it always does. A `dead` rectangle with this date must lie within one sensor, or clear of the others |
+
+A dated `dead` rectangle that lies within no other is taken for a sensor, which recorded light all
+over until its date, even across a gap. So give a fault that spans sensors, such as a failed readout
+board, as a `mask`.
 
 | Exposures (CSV) | |
 |-|-|
@@ -80,9 +84,10 @@ edges, on every size of grid.
   Reordering the exposures changes none of the census's counts.
 - An exposure's depth is that of one accepted copy which no rejection withdrew. Repeating or
   reordering its copies doesn't change it, and a copy can't move the exposure.
-- A point on the focal plane is recorded exactly when it's on a working sensor and on no dead one. A
-  point that no exposure saw is never finished.
-- A mask on a live sensor never fills a gap, since a camera file in which it would is refused.
+- A point on the focal plane is recorded exactly when it's on a sensor, and no dead rectangle or
+  mask blocks it that night. A point that no exposure saw is never finished.
+- A dated `dead` rectangle on a live sensor never fills a gap, since a camera file in which it would
+  is refused.
 - The exposures that are stacked and those that are set aside add up to the number of different ids.
 - Each season's running total is the sum of the seasons so far, and the last is the finished area.
   The ranking has every region, in order of the area left.
@@ -92,14 +97,15 @@ end at the figures, before they're printed. They don't say that good input is ac
 also shares some of the program's code, so a mistake there would be in both. That leaves these only
 tested:
 - reading the files, which other input is refused, and printing the report
-- the shared code: where a cell's center is, which regions hold it, the projection, the sensors' edges
-  and the night on which one dies, the cuts, the formula for depth, and which night a time falls in
+- the shared code: where a cell's center is, which regions hold it, the projection, the edges of sensors
+  and masks and the nights on which they block light, the cuts, the formula for depth, and which night
+  a time falls in
 - why and by how much a region falls short in a filter, the depth and nights shown as required, the
   other counts of exposures and copies, and ties in the ranking
 
 Besides their own tests, random surveys at both poles and across right ascension 0 are compared with
-a separate slow model. They vary the longitude, filters, cuts, seasons and dying sensors, and are
-also shuffled, reprocessed and given extra exposures.
+a separate slow model. They vary the longitude, filters, cuts, seasons, dying sensors and masks, and
+are also shuffled, reprocessed, and given extra exposures, extra masks and headers in any case.
 
 **Checked as it runs:** that a tile lies on the grid and splits evenly into cells, and that no cell is
 finished before the first season. Only a bug could break those, and the program would stop.

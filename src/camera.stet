@@ -1,4 +1,5 @@
-// The camera's focal plane: rectangular sensors, some of them dead, with gaps between them.
+// The camera's focal plane: rectangular sensors, some of them dead, with gaps between them,
+// and masks over them.
 import csv
 import time
 import ./input { Invalid }
@@ -8,7 +9,8 @@ import ./sky { Microdegrees }
 // A place on the focal plane, measured from the optical axis.
 pub data Point { x: Microdegrees, y: Microdegrees }
 
-pub type Health = live | dead | dead_since(Night)
+// A mask is a rectangle that never records light. It only blocks it, always if it has no date.
+pub type Health = live | dead | dead_since(Night) | mask(since: Night?)
 
 // A sensor includes its low edges and not its high ones, so two that touch leave no crack.
 pub data Sensor { low: Point, high: Point, health: Health }
@@ -17,11 +19,13 @@ fn Sensor.holds(self, point: Point) -> Bool {
   @low.x <= point.x < @high.x and @low.y <= point.y < @high.y
 }
 
-fn Sensor.works_on(self, night: Night) -> Bool {
+fn Sensor.is_mask(self) -> Bool { @health is :mask(_) }
+
+fn Sensor.blocks_on(self, night: Night) -> Bool {
   match @health {
-    :live => true
-    :dead => false
-    :dead_since(first_night) => night < first_night
+    :live => false
+    :dead | :mask(none) => true
+    :dead_since(first_night) | :mask(some(first_night)) => night >= first_night
   }
 }
 
@@ -33,7 +37,7 @@ spec fn Sensor.is_within(self, limit: Int) -> Bool {
 }
 
 // To spare each lookup a search of every sensor, the focal plane is cut into square bins, and each
-// lists the sensors that touch it.
+// lists the sensors and masks that touch it. Masks may reach past the bins, where nothing records.
 const bins_across = 64
 
 pub type Camera {
@@ -42,7 +46,9 @@ pub type Camera {
   bins: List<List<Sensor>>,
 }
   claim @bin_width > 0 and @bins.size == bins_across * bins_across
-  claim every sensor in @sensors { sensor.is_within(@bin_width * (bins_across / 2)) }
+  claim every sensor in @sensors {
+    sensor.is_mask() or sensor.is_within(@bin_width * (bins_across / 2))
+  }
   claim every listed in @bins {
     every sensor in listed { @sensors.has(sensor) }
   }
@@ -57,6 +63,7 @@ pub fn Camera.new(take sensors: List<Sensor>) -> Camera {
 
   var extent = 0
   for sensor in sensors {
+    if sensor.is_mask() { continue }
     extent = max(extent, max(sensor.extent().x, sensor.extent().y))
   }
 
@@ -74,21 +81,21 @@ fn Sensor.touches_bin(self, bin: Int, width: Microdegrees) -> Bool {
   @low.x < x + width and x < @high.x and @low.y < y + width and y < @high.y
 }
 
-// Whether light that fell on this point that night was recorded. A dead rectangle masks any live
+// Whether light that fell on this point that night was recorded. A dead rectangle blocks any live
 // one under it, which is how a layout describes a sensor that's only partly dead.
 pub fn Camera.records(self, point: Point, night: Night) -> Bool {
   claim result
-    == (@sensors.any(sensor => sensor.holds(point))
-      and @sensors.all(sensor => sensor.works_on(night) or not sensor.holds(point)))
+    == (@sensors.any(sensor => sensor.holds(point) and not sensor.is_mask())
+      and not @sensors.any(sensor => sensor.holds(point) and sensor.blocks_on(night)))
 
   var is_on_sensor = false
   near = @sensors_near(point)
   for at, sensor in near {
-    invariant is_on_sensor == near[..at].any(seen => seen.holds(point))
+    invariant is_on_sensor == near[..at].any(seen => seen.holds(point) and not seen.is_mask())
 
     if not sensor.holds(point) { continue }
-    if not sensor.works_on(night) { return false }
-    is_on_sensor = true
+    if sensor.blocks_on(night) { return false }
+    if not sensor.is_mask() { is_on_sensor = true }
   }
 
   is_on_sensor
@@ -97,7 +104,9 @@ pub fn Camera.records(self, point: Point, night: Night) -> Bool {
 fn Camera.sensors_near(self, point: Point) -> [Sensor] {
   claim every sensor in result { @sensors.has(sensor) }
   claim every sensor in @sensors {
-    if sensor.holds(point) { result.has(sensor) }
+    if sensor.holds(point) {
+      result.has(sensor) or (sensor.is_mask() and result.is_empty())
+    }
   }
 
   column = point.x.floor_div(@bin_width) + bins_across / 2
@@ -113,6 +122,7 @@ fn Camera.sensors_near(self, point: Point) -> [Sensor] {
 pub fn Camera.field_radius(self) -> F64 {
   var radius = 0.0
   for sensor in @sensors {
+    if sensor.is_mask() { continue }
     radius = max(radius, F64(sensor.extent().x).hypot(F64(sensor.extent().y)))
   }
 
@@ -121,7 +131,7 @@ pub fn Camera.field_radius(self) -> F64 {
 
 type Offset = F64 where -90.0 <= it <= 90.0, "must be from -90 to 90 degrees"
 type Side = F64 where 0.0 < it <= 180.0, "must be above 0 and at most 180 degrees"
-type Status = live | dead
+type Status = live | dead | mask
 
 data Row { x: Offset, y: Offset, width: Side, height: Side, status: Status, dead_since: time.Date? }
 
@@ -133,6 +143,7 @@ fn Row.sensor(self) -> Sensor {
     (:live, some(_)) => fail Invalid { message: "a live sensor can't have a dead_since date" }
     (:dead, none) => :dead
     (:dead, some(date)) => :dead_since(nights.starting_on(date))
+    (:mask, date) => :mask(date.map(nights.starting_on))
   }
 
   Sensor {
@@ -160,11 +171,11 @@ fn Sensor.encloses(self, other: Sensor) -> Bool {
     and other.high.y <= @high.y
 }
 
-// A rectangle with a date records light until then. That's right for a sensor that died, and
-// harmless for a mask within a sensor. But one that's partly on a sensor could be either, and as a
-// mask it would fill the gap that it reaches into.
+// A dead rectangle with a date records light until then. That's right for a sensor that died, and
+// harmless for a patch within a sensor. But one that's partly on a sensor could be either, and as a
+// patch it would fill the gap that it reaches into. Masks play no part in this.
 fn ambiguous_rectangle(sensors: [Sensor]) -> Sensor? {
-  claim if result is none { masks_fill_no_gap(sensors) }
+  claim if result is none { patches_fill_no_gap(sensors) }
 
   undated = sensors.filter(sensor => sensor.health is :live | :dead)
   live = undated.filter(sensor => sensor.health is :live)
@@ -176,7 +187,7 @@ fn ambiguous_rectangle(sensors: [Sensor]) -> Sensor? {
     return found
   }
 
-  // What's left is the sensors that died, and the masks on those.
+  // What's left is the sensors that died, and the patches on those.
   died =
     dated.filter(sensor => dated.all(other => sensor.encloses(other) or not other.encloses(sensor)))
   died.first_where(
@@ -184,13 +195,13 @@ fn ambiguous_rectangle(sensors: [Sensor]) -> Sensor? {
   )
 }
 
-// Whether each dated rectangle that masks a live sensor is on some undated sensor throughout.
-spec fn masks_fill_no_gap(sensors: [Sensor]) -> Bool {
-  every mask in sensors {
-    every masked: Point {
-      if mask.health is :dead_since(_) and mask.holds(masked) and is_on(:live, masked, sensors) {
+// Whether each dated dead rectangle on a live sensor is on some undated sensor throughout.
+spec fn patches_fill_no_gap(sensors: [Sensor]) -> Bool {
+  every patch in sensors {
+    every shared: Point {
+      if patch.health is :dead_since(_) and patch.holds(shared) and is_on(:live, shared, sensors) {
         every point: Point {
-          if mask.holds(point) { is_on(:live, point, sensors) or is_on(:dead, point, sensors) }
+          if patch.holds(point) { is_on(:live, point, sensors) or is_on(:dead, point, sensors) }
         }
       }
     }
@@ -201,19 +212,22 @@ spec fn is_on(health: Health, point: Point, sensors: [Sensor]) -> Bool {
   any sensor in sensors { sensor.health == health and sensor.holds(point) }
 }
 
-// Reads a layout, which is CSV with a row for each sensor.
+// Reads a layout, which is CSV with a row for each sensor or mask.
 pub fn parse(text: Str) -> Camera {
-  claim if succeeds { masks_fill_no_gap(result.sensors) }
+  claim if succeeds { patches_fill_no_gap(result.sensors) }
 
   var sensors = List<Sensor>()
   input.each_row<Row>(text, ["dead_since"], (row, _) => sensors.push(row.sensor()))
-  if sensors.is_empty() { fail Invalid { message: "the camera has no sensors" } }
+  if sensors.all(sensor => sensor.is_mask()) {
+    fail Invalid { message: "the camera has no sensors" }
+  }
+
   if ambiguous_rectangle(sensors) is some(found) {
     x = sky.degrees((found.low.x + found.high.x) / 2)
     y = sky.degrees((found.low.y + found.high.y) / 2)
     fail Invalid {
       message: "the rectangle at x {x}, y {y} has a dead_since date, so it must lie within one "
-        + "sensor or clear of the others",
+        + "sensor or clear of the others, or else have the status mask",
     }
   }
 

@@ -36,18 +36,22 @@ test "sensors that touch leave no crack" {
   expect camera.records(Point { x: each(199_999, 200_000, 200_001), y: 0 }, 0)
 }
 
-test "the field reaches the farthest corner" {
-  camera = parse(header + "a,-0.2,0.3,0.2,0.2,live,")
+test "the field reaches the sensors' farthest corner, however wide a mask is" {
+  camera = parse(header + "a,-0.2,0.3,0.2,0.2,live,\n" + each("", "b,0,0,90,90,mask,2026-01-01"))
   expect camera.field_radius().to_degrees().is_near(0.5, 1e-4)
 }
 
 test "a bad layout is refused, with the reason" {
   (rows, message) = each(
     ("", "the camera has no sensors"),
+    ("a,0,0,1,1,mask,\nb,2,0,1,1,mask,2026-01-01", "the camera has no sensors"),
     ("a,0,0,1,1,live,2026-01-01", "a live sensor can't have a dead_since date, on line 2"),
     ("a,0,0,0,1,live,", "width: must be above 0 and at most 180 degrees, on line 2"),
     ("a,nan,0,1,1,live,", "x: must be from -90 to 90 degrees, on line 2"),
-    ("a,0,0,1,1,broken,", "status: must be one of the allowed values (live, dead), on line 2"),
+    (
+      "a,0,0,1,1,broken,",
+      "status: must be one of the allowed values (live, dead, mask), on line 2",
+    ),
   )
   expect refusal(() => parse(header + rows)) == message
 }
@@ -63,7 +67,7 @@ test "a dead rectangle with a date can't fill the gap between two sensors" {
   rows = "a,-0.6,0,1,2,live,\nb,0.6,0,1,2,live,\nboth,0,0,2.2,2,dead,2027-01-01"
   expect refusal(() => parse(header + rows))
     == "the rectangle at x 0, y 0 has a dead_since date, so it must lie within one sensor or "
-      + "clear of the others"
+      + "clear of the others, or else have the status mask"
 }
 
 test "a sensor that died may touch the others, and a dead rectangle with no date may lie anywhere" {

@@ -11,7 +11,7 @@ repeat() {
 
 # Takes a setting such as copies=1000. The other lists are short.
 run_with() (
-  regions=1 shapes=1 masks=1 exposures=1 copies=1
+  regions=1 shapes=1 patches=1 masks=1 exposures=1 copies=1
   eval "$1"
   circle='"{\"type\": \"circle\", \"radius\": 0.5, \"ra\": " i % 360 ", \"dec\": " int(i / 360) - 70 "}"'
   region='"{\"name\": \"" i "\", \"shapes\": [" '"$circle"' "]}"'
@@ -25,7 +25,8 @@ END
   cat > camera.csv <<END
 x,y,width,height,status,dead_since
 0,0,2,2,live,
-$(repeat $masks '' 'i % 500 / 1000 "," int(i / 500) / 1000 ",0.001,0.001,dead,2027-01-01"')
+$(repeat $patches '' 'i % 500 / 1000 "," int(i / 500) / 1000 ",0.001,0.001,dead,2027-01-01"')
+$(repeat $masks '' 'i % 500 / 1000 "," int(i / 500) / 1000 ",0.002,0.002,mask,2027-01-01"')
 END
   cat > log.csv <<END
 id,version,time,ra,dec,rotation,filter,status,depth
@@ -41,6 +42,7 @@ END
 
 run_with regions=50000
 run_with shapes=50000
+run_with patches=100000
 run_with masks=100000
 run_with exposures=500000
 run_with copies=500000
