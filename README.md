@@ -82,6 +82,7 @@ edges, on every size of grid.
 - No two exposures share a filter and an instant.
 - Neither a new exposure nor another accepted copy takes depth or a night from any point on the sky.
   Reordering the exposures changes none of the census's counts.
+- Adding a mask to the camera never gives any point on the sky more depth or nights.
 - An exposure's depth is that of one accepted copy which no rejection withdrew. Repeating or
   reordering its copies doesn't change it, and a copy can't move the exposure.
 - A point on the focal plane is recorded exactly when it's on a sensor, and no dead rectangle or

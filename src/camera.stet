@@ -109,11 +109,11 @@ fn Camera.sensors_near(self, point: Point) -> [Sensor] {
     }
   }
 
-  column = point.x.floor_div(@bin_width) + bins_across / 2
-  row = point.y.floor_div(@bin_width) + bins_across / 2
-  if not (0 <= column < bins_across and 0 <= row < bins_across) { return [] }
+  half = bins_across / 2
+  (column, row) = (point.x.floor_div(@bin_width), point.y.floor_div(@bin_width))
+  if not (-half <= column < half and -half <= row < half) { return [] }
 
-  bin = row * bins_across + column
+  bin = (row + half) * bins_across + column + half
 
   @bins[bin]
 }

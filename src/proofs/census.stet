@@ -75,6 +75,25 @@ proof fn frames_around(survey: Survey, at: Size, filter: Filter) {
   )
 }
 
+// The mask may be any rectangle, with any date or none, and at any position in the layout.
+pub proof fn a_mask_never_adds_depth(
+  before: Survey,
+  masked: Camera,
+  at: Size,
+  filter: Filter,
+  direction: Vector,
+) {
+  require at < masked.sensors.size, masked.sensors[at].health is :mask(_)
+  require identical(before.camera.sensors[..], masked.sensors.without(at))
+
+  spec after = Survey { ..before, camera: masked }
+  claim before.has_kept(after, filter, direction)
+
+  if before.frames(filter) returns frames {
+    stacking.a_mask_gains_nothing(frames, direction, before.camera, masked, at)
+  }
+}
+
 pub proof fn the_order_of_exposures_changes_no_count(
   a: Survey,
   reordered: List<Exposure>,

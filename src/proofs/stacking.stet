@@ -135,3 +135,22 @@ pub proof fn a_better_frame_loses_nothing(
 pub spec fn listed(frame: Frame?) -> [Frame] {
   if frame is some(one) { [one] } else { [] }
 }
+
+pub proof fn a_mask_gains_nothing(
+  frames: [Frame],
+  direction: Vector,
+  camera: Camera,
+  masked: Camera,
+  at: Size,
+) {
+  require at < masked.sensors.size, masked.sensors[at].health is :mask(_)
+  require identical(camera.sensors[..], masked.sensors.without(at))
+  claim total_weight(frames, direction, masked) <= total_weight(frames, direction, camera)
+  claim separate_nights(frames, direction, masked) <= separate_nights(frames, direction, camera)
+
+  pigeonhole(
+    nights_seen(frames, direction, masked),
+    night => night,
+    nights_seen(frames, direction, camera),
+  )
+}
