@@ -1,14 +1,7 @@
 # Notes
 
 ## Open questions
-1. **Which reprocessed copy counts?** If the newest always did, adding an accepted but shallower copy
-   would reduce depth, which the spec forbids. So the deepest accepted copy counts, and a rejected
-   copy withdraws those of its own and earlier versions. To correct a depth downward, mark the old
-   version rejected.
-2. **May reprocessing move an exposure?** It could then take depth from cells at a sensor's edge. So
-   copies that differ in time, filter, pointing or rotation are refused.
-3. **What is an exposure's "quality"?** It's taken to be its depth, its seeing, and whether the
-   pipeline accepted it.
+None.
 
 ## Rules that must always hold
 1. A cell is finished exactly when every required filter has both its depth and its number of
@@ -30,6 +23,7 @@
   the second after it.
 - A depth outside 5 to 35 is refused, since it's a placeholder such as 0 or 99. In a rejected row,
   the depth and the seeing may be any number, or blank.
+- An exposure's quality is its depth, its seeing and its status.
 - A copy that fails the survey's cuts is left out, but withdraws no other copy.
 - A copy is credited to the night when the exposure was taken, so reprocessing can change a past
   season's figures.

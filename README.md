@@ -21,11 +21,16 @@ report, 1 for bad input, 2 for a bad command line and 3 if the report couldn't b
   for the gaps you care about: a cell is 3.4 arcminutes wide at 1024.
 - Depths stack as `1.25 log10(Σ 10^(0.8 m))`, so two equal exposures gain 0.376 magnitude.
 - A night runs from noon to noon at the telescope, and has the date on which it starts.
-- Rows with the same id are copies of one exposure, and its deepest usable copy counts. A rejected
-  copy withdraws its own version and earlier ones. [NOTES.md](NOTES.md) says why.
+- Rows with the same id are copies of one exposure. Its deepest usable copy counts, so that adding
+  an accepted copy never reduces depth. A rejected copy withdraws its own version and earlier ones.
+  To correct a depth downward, mark the old version rejected.
+- Copies that differ in time, filter, pointing or rotation are refused. So log the telescope's own
+  pointing, and not one that each processing works out anew.
 - One camera can't take two exposures in one filter at once, so rows with different ids, the same
   filter and the same instant are refused, whatever their status, pointing or log. Times must be
   precise enough to tell exposures apart. A renamed copy with another time counts as another exposure.
+
+[NOTES.md](NOTES.md) has the finer rules.
 
 ## Input
 [example/](example) has one of each file. Angles are in degrees, and other CSV columns are ignored.
@@ -61,7 +66,7 @@ board, as a `mask`.
 | `seeing` | In arcseconds. A blank one fails a `max_seeing` cut. A log without this column is refused if it has an accepted row in a filter with `max_seeing` |
 
 Two million exposures of a 196-sensor camera, over half the sky at nside 1024, took a minute and a
-half on four cores, and 1.2 GB. Doubling nside takes about four times as long.
+half on four cores, and 1.5 GB. Doubling nside takes about four times as long.
 
 ## What's proved, and what's only tested
 [src/census.stet](src/census.stet) says what the figures mean, by trying every exposure on every
@@ -97,7 +102,8 @@ edges, on every size of grid.
 end at the figures, before they're printed. They don't say that good input is accepted. The census
 also shares some of the program's code, so a mistake there would be in both. That leaves these only
 tested:
-- reading the files, which other input is refused, and printing the report
+- reading the files, including the case of columns' names and the need for a seeing column, which
+  other input is refused, and printing the report
 - the shared code: where a cell's center is, which regions hold it, the projection, the edges of sensors
   and masks and the nights on which they block light, the cuts, the formula for depth, and which night
   a time falls in
