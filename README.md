@@ -102,11 +102,11 @@ edges, on every size of grid.
 end at the figures, before they're printed. They don't say that good input is accepted. The census
 also shares some of the program's code, so a mistake there would be in both. That leaves these only
 tested:
-- reading the files, including the case of columns' names and the need for a seeing column, which
-  other input is refused, and printing the report
-- the shared code: where a cell's center is, which regions hold it, the projection, the edges of sensors
-  and masks and the nights on which they block light, the cuts, the formula for depth, and which night
-  a time falls in
+- reading the files and matching their columns' names, which other input is refused (such as a log
+  that needs a seeing column), and printing the report
+- the shared code: where a cell's center is, which regions hold it, the projection, the edges of
+  sensors and masks and the nights on which they block light, the cuts, the formula for depth, and
+  which night a time falls in
 - why and by how much a region falls short in a filter, the depth and nights shown as required, the
   other counts of exposures and copies, and ties in the ranking
 
