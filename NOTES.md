@@ -15,6 +15,11 @@ None.
 7. No two exposures in a report share a filter and an instant.
 8. The case of a column's name never changes a report.
 9. Adding a mask never gives any cell more depth or nights.
+10. The forecast comes true. If the picks are logged as accepted exposures on their night, with new
+    ids and times, the report's finished area is exactly the forecast, which is today's plus what
+    each pick finishes.
+11. Every pick helps some cell, and no candidate left at that point ranked above it.
+12. The order of the candidates' rows never changes the output.
 
 ## Other rules that a user would notice
 - Depths are rounded to 0.001 magnitude as they're read, and pointings, rotations and sensors' edges
@@ -38,3 +43,8 @@ None.
 - Ids and filters' names are compared exactly, so `g` and `G` are different filters.
 - Regions with the same area left are ranked in the survey file's order.
 - Percentages are rounded down, and a shortfall in depth is never shown as less than 0.001.
+- In a file of candidates, `time`, `status` and `version` are ignored like any other column, so a
+  row that's marked `rejected` there is still offered.
+- A candidate's id may not be repeated even by an identical row, or by one that would be set aside.
+  Candidates that differ only in their ids are separate exposures, and each may be picked.
+- A candidate that reaches no promised cell isn't counted as set aside. It's just never picked.
