@@ -1,4 +1,5 @@
-// The exposure logs, with the rows that are copies of one exposure gathered together.
+// The exposure logs, with the rows that are copies of one exposure gathered together, and the
+// candidates, which are exposures that could still be taken.
 import csv
 import time
 import ./copies { Processing, Quality, Seeing }
@@ -73,17 +74,33 @@ pub fn Exposures.add(edit self, id: Str, observation: Observation, processing: P
 // Adds the rows of one log, which is CSV. It needs a seeing column only if one of `filters` would
 // cut its rows on seeing.
 pub fn Exposures.add_log(edit self, text: Str, filters: [Filter]) {
-  needing_seeing = Set.of(filters.filter(one => one.max_seeing is not none).map(one => one.name))
+  needing_seeing = names_needing_seeing(filters)
   input.each_row<Row>(text, ["version", "seeing"], (row, missing) => {
-    if missing.has("seeing") and row.status is :accepted and needing_seeing.has(row.filter) {
-      fail Invalid {
-        message: "the header has no column named seeing, which filter {row.filter}'s "
-          + "max_seeing needs",
-      }
-    }
-
+    row.check_columns(missing, needing_seeing)
     @add(row.id, row.observation(), row.processing())
   })
+}
+
+// Reads the candidates, which are CSV, as the exposures that they'd be if they were taken at
+// `moment` and accepted. They're keyed by id.
+pub fn parse_candidates(text: Str, filters: [Filter], moment: Moment) -> Map<Text, Exposure> {
+  needing_seeing = names_needing_seeing(filters)
+  var by_id = Map<Text, Exposure>()
+  input.each_row<CandidateRow>(text, ["seeing"], (candidate, missing) => {
+    row = candidate.accepted_at(moment)
+    row.check_columns(missing, needing_seeing)
+    if by_id.has(row.id) {
+      fail Invalid { message: "two candidates have the id {row.id}" }
+    }
+
+    by_id[row.id] = Exposure { observation: row.observation(), copies: [row.processing()] }
+  })
+
+  by_id
+}
+
+fn names_needing_seeing(filters: [Filter]) -> Set<Text> {
+  Set.of(filters.filter(one => one.max_seeing is not none).map(one => one.name))
 }
 
 type Label = Text where not it.is_empty(), "can't be blank"
@@ -104,6 +121,14 @@ data Row {
 }
 
 Row is csv.Csv
+
+fn Row.check_columns(self, missing: [Str], needing_seeing: Set<Text>) {
+  if missing.has("seeing") and @status is :accepted and needing_seeing.has(@filter) {
+    fail Invalid {
+      message: "the header has no column named seeing, which filter {@filter}'s max_seeing needs",
+    }
+  }
+}
 
 fn Row.observation(self) -> Observation {
   Observation {
@@ -126,4 +151,30 @@ fn Row.processing(self) -> Processing {
   }
 
   :accepted(@version, Quality { depth: depth.millimag(checked), seeing })
+}
+
+data CandidateRow {
+  id: Label,
+  ra: sky.RightAscension,
+  dec: sky.Declination,
+  rotation: Rotation,
+  filter: Label,
+  depth: F64?,
+  seeing: F64?,
+}
+
+CandidateRow is csv.Csv
+
+fn CandidateRow.accepted_at(self, moment: Moment) -> Row {
+  Row {
+    id: @id,
+    time: time.Timestamp.of(moment),
+    ra: @ra,
+    dec: @dec,
+    rotation: @rotation,
+    filter: @filter,
+    status: :accepted,
+    depth: @depth,
+    seeing: @seeing,
+  }
 }

@@ -128,3 +128,59 @@ test "logs are refused just when two ids share a filter and an instant" (seed: u
     expect clashes.any(clash => message.starts_with(clash))
   }
 }
+
+const candidates_header = "id,ra,dec,rotation,filter,depth,seeing\n"
+const first_candidate = "e1,360,-30,-90,g,23.5,0.9\n"
+
+// Only g is cut on seeing.
+fn read_candidates(text: Str) -> Map<Text, Exposure> {
+  moment = time.parse("2026-03-02T03:00:00Z") else panic("that's a timestamp")
+  parse_candidates(text, [Filter { name: "g", depth: 24.0, nights: 1, max_seeing: 1.5 }], moment)
+}
+
+test "a candidate is read as the accepted exposure that it would be" {
+  text = each(
+    candidates_header + first_candidate,
+    "Filter,ID,RA,Dec,Rotation,DEPTH,Seeing,status,time,Time\ng,e1,0,-30,270,23.5,0.9,rejected,a,b",
+  )
+  expect read_candidates(text) == read([header + first]).by_id
+}
+
+test "a bad candidate is refused in the same words as a bad exposure" {
+  (good, bad) = each(
+    ("e1", ""),
+    ("360", "361"),
+    ("-30", "-91"),
+    ("-90", "inf"),
+    (",g,", ",,"),
+    ("23.5", ""),
+    ("23.5", "99"),
+    ("0.9", "-1"),
+  )
+  row = first_candidate.replace(good, bad).replace(",g,", each(",g,", ",unrequired,"))
+  message = refusal(() => read_candidates(candidates_header + row))
+  expect message.ends_with("on line 2")
+  expect message == refusal(() => read([header + first.replace(good, bad)]))
+}
+
+test "there may be no candidates, but they need their header" {
+  expect read_candidates(candidates_header).is_empty()
+  expect refusal(() => read_candidates("")) == "the file is empty"
+  expect refusal(() => read_candidates(first_candidate)) == "the header has no column named id"
+  expect refusal(() => read_candidates("RA," + candidates_header))
+    == "the header has two columns named ra"
+}
+
+test "candidates need a seeing column only where a cut does" {
+  without = "id,ra,dec,rotation,filter,depth\na,0,0,0,r,24\n"
+  expect read_candidates(without).size == 1
+  expect refusal(() => read_candidates(without + "b,0,0,0,g,24\n"))
+    == "the header has no column named seeing, which filter g's max_seeing needs, on line 3"
+}
+
+test "candidates may be alike in all but their ids" {
+  one = candidates_header + first_candidate
+  expect read_candidates(one + first_candidate.replace("e1", "E1")).size == 2
+  expect refusal(() => read_candidates(one + first_candidate))
+    == "two candidates have the id e1, on line 3"
+}
