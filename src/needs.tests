@@ -1,0 +1,59 @@
+import ./pointing { Pointing }
+import ./stacking { Frame, Goal }
+
+const planned_night = 7
+
+fn frame(night: Night, weight: Weight, ra: F64 = 0.0) -> Frame {
+  Frame { axes: Pointing.from_degrees(ra, 0.0, 0.0).axes(), night, weight }
+}
+
+// The need at the origin, for a goal of weight 10 on two nights.
+fn need_after(take frames: List<Frame>) -> Need {
+  Need.at(
+    sky.Position { ra: 0.0, dec: 0.0 }.direction(),
+    Band.new(Goal { weight: 10, nights: 2 }, frames),
+    camera.parse("x,y,width,height,status\n0,0,2,2,live"),
+    planned_night,
+  )
+}
+
+// What an exposure gives a cell that has these frames, and needs no other filter.
+fn gain_after(take frames: List<Frame>, weight: Weight) -> Gain {
+  Cell { needs: [need_after(frames)] }.gain(0, weight)
+}
+
+const finishing = Gain { finishes: 1, meets: 1, helps: 1 }
+
+test "an unobserved cell is helped, but one night isn't two" {
+  expect gain_after([], 50) == Gain { helps: 1 }
+}
+
+test "just enough depth meets a need, whether the other night is earlier or later" {
+  logged = frame(each(6, 8), 4)
+  expect gain_after([logged], 5) == Gain { helps: 1 }
+  expect gain_after([logged], 6) == finishing
+}
+
+test "a cell that lacks only nights gains nothing from one that it has" {
+  expect gain_after([frame(planned_night, 10)], 50) == Gain {}
+}
+
+test "a frame that missed the cell tonight hasn't given it the night" {
+  expect gain_after([frame(6, 10), frame(planned_night, 10, ra: 5.0)], 1) == finishing
+}
+
+test "exposing a cell is the same as logging the frames" {
+  var cell = Cell { needs: [need_after([]), need_after([])] }
+  cell.expose(1, 3)
+  cell.expose(1, 4)
+  expect cell.needs
+    == [need_after([]), need_after([frame(planned_night, 3), frame(planned_night, 4)])]
+}
+
+test "only the last filter to be met finishes a cell" {
+  nearly = need_after([frame(6, 9)])
+  var cell = Cell { needs: [nearly, nearly] }
+  expect cell.gain(1, 1) == Gain { meets: 1, helps: 1 }
+  cell.expose(0, 1)
+  expect (cell.gain(0, 1), cell.gain(1, 1)) == (Gain {}, finishing)
+}
