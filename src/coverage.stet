@@ -18,7 +18,7 @@ import ./stacking { Band, Frame }
 import ./tally { Figure, Outcome, Tally }
 
 // A tile that's this many cells across is measured a cell at a time.
-const smallest_tile = 8
+pub const smallest_tile = 8
 
 pub data Coverage {
   whole: Tally,                // A cell that's in several regions is counted here once.
@@ -89,13 +89,17 @@ fn Coverage.merge(edit self, other: Coverage, plan: Plan) {
 }
 
 // The shapes of one region that may reach a tile, with that region's position in the plan.
-type Patch { region: Int, shapes: List<Shape> }
+pub type Patch { region: Int, shapes: List<Shape> }
 
-fn Patch.contains(self, position: Position) -> Bool {
+pub fn all_patches(plan: Plan) -> List<Patch> {
+  List.filled_by(plan.regions.size, at => Patch { region: at, shapes: plan.regions[at].shapes })
+}
+
+pub fn Patch.contains(self, position: Position) -> Bool {
   @shapes.any(shape => shape.contains(position))
 }
 
-fn patches_near(tile: Tile, patches: [Patch]) -> List<Patch> {
+pub fn patches_near(tile: Tile, patches: [Patch]) -> List<Patch> {
   claim every cell: Tile {
     if tile.holds(cell) { keeps_regions(cell, patches, result) }
   }
@@ -142,8 +146,7 @@ pub fn measure(
 
   sweep = Sweep { plan, camera, field_radius: camera.field_radius(), logged }
   faces = grid.faces()
-  patches =
-    List.filled_by(plan.regions.size, at => Patch { region: at, shapes: plan.regions[at].shapes })
+  patches = all_patches(plan)
   proof sweep.starts_ready(faces, patches, bands)
   proof sweep.faces_add_up(faces)
   sweep.measure_tiles(faces, patches, bands)
