@@ -152,3 +152,62 @@ pub fn Survey.measure(self) -> List<Cell> {
     Cell { place, reached: seen.map(rows => @stack(rows)), is_finished_by }
   })
 }
+
+pub data Pick { row: Row, finishes: Int = 0, meets: Int = 0, helps: Int = 0 }
+
+fn Survey.stack_in(self, filter: Filter, rows: [Row]) -> Reached {
+  @stack(rows.filter(row => row.filter == filter.name))
+}
+
+fn Survey.are_enough(self, rows: [Row]) -> Bool {
+  @filters.all(filter => @stack_in(filter, rows).meets(filter))
+}
+
+// The rows that count, of those that saw a promised cell.
+data History { place: Place, rows: List<Row> }
+
+fn Survey.weigh(self, row: Row, filter: Filter, cells: [History]) -> Pick {
+  var pick = Pick { row }
+  for cell in cells {
+    if not @saw(row, cell.place) { continue }
+
+    rows = cell.rows + [row]
+    (before, after) = (@stack_in(filter, cell.rows), @stack_in(filter, rows))
+    pick.finishes += Int(not @are_enough(cell.rows) and @are_enough(rows))
+    pick.meets += Int(not before.meets(filter) and after.meets(filter))
+    pick.helps += Int(
+      before.depth < filter.depth
+        or (before.nights < filter.nights and after.nights > before.nights)
+    )
+  }
+
+  pick
+}
+
+// The candidates that aren't set aside. Each is an accepted row, on the night that's being planned.
+pub fn Survey.usable(self, candidates: [Row]) -> List<(Row, Filter)> {
+  offered = Survey { ..self, rows: candidates }
+  @filters.flat_map(filter => offered.counted(filter).map(row => (row, filter)))
+}
+
+// Weighs every candidate afresh for each pick.
+pub fn Survey.pick(self, candidates: [Row], count: Int) -> List<Pick> {
+  logged = @filters.flat_map(filter => @counted(filter))
+  var cells =
+    @promised().map(place => History { place, rows: logged.filter(row => @saw(row, place)) })
+  var left = @usable(candidates), picks = List<Pick>()
+  for _ in 0..count {
+    ranked = left
+      .map(((row, filter)) => @weigh(row, filter, cells))
+      .filter(pick => pick.helps > 0)
+      .sorted_by(pick => (-pick.finishes, -pick.meets, -pick.helps, "{pick.row.id}"))
+    best = ranked.first() else break
+    picks.push(best)
+    left.retain(((row, _)) => row.id != best.row.id)
+    for edit cell in cells {
+      if @saw(best.row, cell.place) { cell.rows.push(best.row) }
+    }
+  }
+
+  picks
+}

@@ -13,9 +13,20 @@ const seconds_per_degree = 240.0
 
 pub fn starting_on(date: time.Date) -> Night { date.day_number() }
 
+fn seconds_ahead_of_utc(longitude: Longitude) -> Int {
+  (longitude * seconds_per_degree).round().to_int() else panic("a longitude is finite")
+}
+
 pub fn night_of(moment: Moment, longitude: Longitude) -> Night {
-  offset = (longitude * seconds_per_degree).round().to_int() else panic("a longitude is finite")
+  offset = seconds_ahead_of_utc(longitude)
   (moment.seconds() + offset - seconds_per_day / 2).floor_div(seconds_per_day)
+}
+
+pub fn start_of(night: Night, longitude: Longitude) -> Moment {
+  claim night_of(result, longitude) == night
+
+  offset = seconds_ahead_of_utc(longitude)
+  Moment.from_seconds(night * seconds_per_day + seconds_per_day / 2 - offset)
 }
 
 test "a night runs from local noon to local noon" {

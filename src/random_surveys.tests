@@ -10,7 +10,7 @@ import ./plan
 import ./report
 import ./summary { FilterLack, Summary }
 
-table Site          | ra: F64 | dec: F64 {
+pub table Site      | ra: F64 | dec: F64 {
   north_pole        | 10.1    | 90.0
   beside_south_pole | 200.1   | -88.1
   across_the_wrap   | 359.9   | 0.1
@@ -26,10 +26,10 @@ fn random_seeing(edit rng: random.Rng) -> F64? {
   if rng.below(12) == 0 { none } else { F64(6 + rng.below(10)) / 10.0 }
 }
 
-const nights_observed = 18
+pub const nights_observed = 18
 
 // It's often the night's first or last second, which exposures in other filters may have too.
-fn random_free_second(edit rng: random.Rng, night: Int, filter: Str, survey: Survey) -> Int {
+pub fn random_free_second(edit rng: random.Rng, night: Int, filter: Str, survey: Survey) -> Int {
   noon = 43_200 - ((survey.longitude * 240.0).to_int() else panic("it's finite"))
   loop {
     second = night * 86_400 + noon + [0, 86_399, rng.below(86_400)][rng.below(3)]
@@ -37,7 +37,7 @@ fn random_free_second(edit rng: random.Rng, night: Int, filter: Str, survey: Sur
   }
 }
 
-fn random_row(edit rng: random.Rng, id: Int, filter: Str, survey: Survey) -> Row {
+pub fn random_row(edit rng: random.Rng, id: Int, filter: Str, survey: Survey) -> Row {
   spread = survey.radius / 2.0
   ra_spread = if survey.middle.dec.abs() > 80.0 { 180.0 } else { spread }
   night = survey.seasons[0] + rng.below(nights_observed)
@@ -121,7 +121,7 @@ fn random_sensors(edit rng: random.Rng, radius: F64, first_night: Int) -> List<S
 }
 
 // The survey is some twenty cells across, at any nside.
-fn random_survey(edit rng: random.Rng, site: Site) -> Survey {
+pub fn random_survey(edit rng: random.Rng, site: Site) -> Survey {
   nside = 16 << rng.below(3)
   radius = 601.0 / F64(nside)
   first_night = [-9, 20_000][rng.below(2)]
@@ -173,7 +173,7 @@ fn filter_text(filter: Filter) -> Text {
   text + "}"
 }
 
-fn plan_text(survey: Survey) -> Text {
+pub fn plan_text(survey: Survey) -> Text {
   (middle, radius) = (survey.middle, survey.radius)
   seasons = survey.seasons.map(night => """
     \{"name": "From {night}", "starts": "{date_text(night)}"}
@@ -193,7 +193,7 @@ fn plan_text(survey: Survey) -> Text {
     """
 }
 
-fn layout_text(sensors: [Sensor]) -> Text {
+pub fn layout_text(sensors: [Sensor]) -> Text {
   var layout = "x,y,width,height,status,dead_since\n"
   for sensor in sensors {
     dead_since = sensor.dead_since.map(date_text) else ""
@@ -205,7 +205,7 @@ fn layout_text(sensors: [Sensor]) -> Text {
   layout
 }
 
-fn log_text(rows: [Row]) -> Text {
+pub fn log_text(rows: [Row]) -> Text {
   var log = "id,version,time,ra,dec,rotation,filter,status,depth,seeing\n"
   for row in rows {
     status = if row.is_accepted { "accepted" } else { "rejected" }
@@ -225,7 +225,7 @@ fn run_files(survey: Survey, layout: Str, logs: [Text]) -> Summary {
   summary.summarize(promised, camera.parse(layout), logged)
 }
 
-fn run(survey: Survey) -> Summary {
+pub fn run(survey: Survey) -> Summary {
   run_files(survey, layout_text(survey.sensors), [log_text(survey.rows)])
 }
 

@@ -18,7 +18,7 @@ pub data Counts {
 // There's a band for each of the plan's filters, in the same order.
 pub data Selection { bands: List<Band>, counts: Counts }
 
-type Verdict = counted(filter: Int, Frame) | unusable | other_filter
+pub type Verdict = counted(filter: Int, Frame) | unusable | other_filter
 
 fn cuts_of(filter: Filter) -> Cuts {
   Cuts { max_seeing: filter.max_seeing, min_depth: filter.min_exposure_depth.map(depth.millimag) }
@@ -28,7 +28,7 @@ fn goal_of(filter: Filter) -> Goal {
   Goal { weight: depth.weight_of(depth.millimag(filter.depth)), nights: filter.nights }
 }
 
-fn judge(exposure: Exposure, plan: Plan) -> Verdict {
+pub fn judge(exposure: Exposure, plan: Plan) -> Verdict {
   claim if plan.is_valid() {
     every at, filter in plan.filters {
       if result is :counted(chosen, frame) and chosen == at {
