@@ -1,27 +1,40 @@
-// skydepth --survey FILE --camera FILE [--json] EXPOSURES...
+// skydepth --survey FILE --camera FILE [--json] [--candidates FILE --night DATE --picks N]
+//   EXPOSURES...
 import cli
 import io
 import json
 import system
+import time
 import ./camera
 import ./exposures { Exposures }
+import ./forecast { Request }
 import ./input { Invalid }
-import ./plan
+import ./nights
+import ./plan { Plan }
 import ./report
+import ./selection
 import ./summary { Summary }
 
 // Reports how much of a sky survey has reached its required depth in every filter, and ranks the
-// regions that still fall short.
+// regions that still fall short. Given candidates, it also picks what to observe on a night.
 data Options {
-  survey: cli.File,  // the filters, seasons and promised regions, as JSON
-  camera: cli.File,  // the sensors' layout, as CSV
-  json: Bool,        // print the report as JSON
-  logs: Logs,        // the exposure logs, as CSV
+  survey: cli.File,       // the filters, seasons and promised regions, as JSON
+  camera: cli.File,       // the sensors' layout, as CSV
+  json: Bool,             // print the report as JSON
+  candidates: cli.File?,  // the exposures that could be taken, as CSV
+  night: time.Date?,      // the day on which the night to plan starts
+  picks: PickCount?,      // the most candidates to pick
+  logs: Logs,             // the exposure logs, as CSV
 }
+  where (candidates is none) == (night is none) and (night is none) == (picks is none),
+    "--candidates, --night and --picks must be given together"
 
+type PickCount = Int where it >= 1
 type Logs = List<cli.File> where it.size > 0
 
-Options is cli.Cli { logs as "EXPOSURES" }
+Options is cli.Cli {
+  night as "--night DATE", picks as "--picks N", logs as "EXPOSURES"
+}
 
 // Passes a file's text to `parse`, and puts the file's name in any failure.
 fn load<T: Owned>(file: cli.File, parse: fn(Str) -> T fails Invalid) -> T {
@@ -29,12 +42,28 @@ fn load<T: Owned>(file: cli.File, parse: fn(Str) -> T fails Invalid) -> T {
   parse(text) catch e { fail Invalid { message: "{file.text()}: {e.message}" } }
 }
 
+fn load_request(options: Options, promised: Plan) -> Request? {
+  (file, night, picks) = (try options.candidates, try options.night, try options.picks)
+  if promised.season_of(nights.starting_on(night)) is none {
+    fail Invalid { message: "the night of {night} is before the first season" }
+  }
+
+  load(file, text => forecast.parse_request(text, promised, night, picks))
+}
+
 fn summarize_files(options: Options) -> Summary {
   promised = load(options.survey, plan.parse)
   layout = load(options.camera, camera.parse)
+  request = load_request(options, promised)
   var logged = Exposures.new()
   for log in options.logs { load(log, text => logged.add_log(text, promised.filters)) }
-  summary.summarize(promised, layout, logged)
+  var found = summary.summarize(promised, layout, logged)
+  if request is some(wanted) {
+    bands = selection.select(logged, promised).bands
+    found.forecast = forecast.make(wanted, promised, layout, bands, found.finished)
+  }
+
+  found
 }
 
 fn main() -> u8 {

@@ -1,10 +1,17 @@
 // Writes the summary for people to read.
 import printf
 import unicode { Align }
+import ./forecast { Forecast }
 import ./summary { FilterLack, Summary }
 
 pub fn render(summary: Summary) -> Text {
-  sections = [headline(summary), filter_table(summary), season_table(summary), regions(summary)]
+  var sections: List<Text> = [
+    headline(summary),
+    filter_table(summary),
+    season_table(summary),
+    regions(summary),
+  ]
+  if summary.forecast is some(planned) { sections.push(picks(planned, summary)) }
   sections.join("\n")
 }
 
@@ -30,9 +37,12 @@ fn area(cells: Int, cell_area: F64) -> Text {
 
 fn printable(name: Str) -> Text { printf.replace_control_chars(name) }
 
-fn headline(summary: Summary) -> Text {
-  finished = area(summary.finished, summary.cell_area)
+fn share_of_promised(cells: Int, summary: Summary) -> Text {
   promised = area(summary.promised, summary.cell_area)
+  "{area(cells, summary.cell_area)} of {promised} ({percent(cells, summary.promised)})"
+}
+
+fn headline(summary: Summary) -> Text {
   counts = summary.exposures
   var exposures = "{counts.counted.with_commas()} counted"
   exposures.add(", {counts.unusable.with_commas()} rejected or below the cuts")
@@ -42,7 +52,7 @@ fn headline(summary: Summary) -> Text {
 
   """
     {printable(summary.survey)}
-    Finished:  {finished} of {promised} ({percent(summary.finished, summary.promised)})
+    Finished:  {share_of_promised(summary.finished, summary)}
     Cells:     {summary.finished.with_commas()} of {summary.promised.with_commas()}, at HEALPix nside {summary.nside}
     Exposures: {exposures}
     Copies:    {counts.extra_copies.with_commas()} extra, not counted again
@@ -126,6 +136,19 @@ fn lack_lines(lack: FilterLack, cell_area: F64) -> Text {
   }
 
   text
+}
+
+fn picks(planned: Forecast, summary: Summary) -> Text {
+  var text = "Picks for the night of {planned.night}: {planned.picks.size.with_commas()} of "
+  text.add("{planned.offered.with_commas()} offered, {planned.set_aside.with_commas()} set aside\n")
+  for at, pick in planned.picks {
+    text.add("{at + 1}. {printable(pick.id)} in {printable(pick.filter)}: ")
+    text.add("finishes {area(pick.finishes, summary.cell_area)}, ")
+    text.add("meets {area(pick.meets, summary.cell_area)}, ")
+    text.add("helps {area(pick.helps, summary.cell_area)}\n")
+  }
+
+  text + "Forecast:  {share_of_promised(planned.finished, summary)}\n"
 }
 
 expect percent(99_999, 100_000) == "99.9%"

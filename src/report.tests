@@ -1,3 +1,4 @@
+import time
 import ./summary { ExposureCounts, FilterProgress, RegionProgress, SeasonProgress }
 
 // A cell is half a square degree, and neighboring figures differ, so that none can pass for
@@ -98,4 +99,24 @@ test "every figure is printed in its place, even for a single cell" {
 test "a survey with nothing left says so" {
   summary = Summary { ..sample(), regions: sample().regions[2..] }
   expect regions(summary) == "Every region is finished.\n"
+}
+
+test "a forecast follows the report, with counts and names written the same way" {
+  planned = Forecast {
+    night: time.Date { year: 2026, month: 3, day: 1 },
+    offered: 20_000,
+    set_aside: 1200,
+    picks: [
+      forecast.Pick { id: "a\nb", filter: "g\u{1b}", finishes: 899, meets: 900, helps: 2001 },
+    ],
+    finished: 3999,
+  }
+
+  expect render(Summary { ..sample(), forecast: planned }) == """
+    {render(sample())}
+    Picks for the night of 2026-03-01: 1 of 20,000 offered, 1,200 set aside
+    1. a\u{fffd}b in g\u{fffd}: finishes 449.50 deg², meets 450.00 deg², helps 1,000.50 deg²
+    Forecast:  1,999.50 deg² of 2,000.00 deg² (99.9%)
+
+    """
 }

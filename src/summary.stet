@@ -5,6 +5,7 @@ import ./census
 import ./coverage
 import ./depth
 import ./exposures { Exposures }
+import ./forecast { Forecast }
 import ./grid
 import ./input { Invalid }
 import ./plan { Plan }
@@ -21,6 +22,7 @@ pub data Summary {
   filters: List<FilterProgress>,
   seasons: List<SeasonProgress>,
   regions: List<RegionProgress>,  // Those with the most left to do come first.
+  forecast: Forecast? = none,     // Only if a night is being planned.
 }
 
 pub Summary is Json
