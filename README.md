@@ -16,6 +16,39 @@ area is a count of cells and `cell_area` is one cell's in square degrees. The ex
 report, 1 for bad input, 2 for a bad command line and 3 if the report couldn't be written, or
 141 if that was because a pipe closed.
 
+## Choosing what to observe
+Give it the exposures that you could take on a night, the day on which that night starts, and how
+many to pick:
+
+    tmp/main --survey example/survey.json --camera example/camera.csv \
+      --candidates example/candidates.csv --night 2026-11-09 --picks 5 example/exposures.csv
+
+That prints the same report, and then:
+
+    Picks for the night of 2026-11-09: 5 of 7 offered, 1 set aside
+    1. pole-g in g: finishes 0.00 deg², meets 5.35 deg², helps 5.35 deg²
+    2. pole-r in r: finishes 4.92 deg², meets 4.92 deg², helps 5.35 deg²
+    3. pole-r-turned in r: finishes 0.00 deg², meets 1.78 deg², helps 2.07 deg²
+    4. equator-g in g: finishes 0.00 deg², meets 0.25 deg², helps 0.25 deg²
+    5. equator-r in r: finishes 0.25 deg², meets 0.25 deg², helps 0.25 deg²
+    Forecast:  15.13 deg² of 17.36 deg² (87.1%)
+
+A pick counts as one more accepted exposure on that night, through the camera as it is then. The logs
+count in full, even after that night, which can't be before the first season. Given the logs and the
+earlier picks, a candidate:
+- **finishes** the promised cells that are unfinished before it, and finished after
+- **meets** those that are short in its filter before, and have that filter's depth and nights after
+- **helps** those to which it gives depth or a new night that they lack in its filter
+
+The one that finishes most is picked next. Ties go to the one that meets most, then helps most, then
+has the first id in byte order. Picking stops early if no candidate that's left helps any cell. The
+forecast is the whole survey's finished area after the last pick. With `--json`, all of this is under
+a last key, `forecast`.
+
+**Limits.** The program doesn't know what's above the horizon or how long a slew takes, so offer only
+what you can observe. Picking one at a time may miss the best set of N. When you replan during a
+night, log what you've taken and remove it from the candidates, or it may be picked again.
+
 ## How it counts
 - The grid is HEALPix, and a cell is judged by its center. So choose an `nside` that's fine enough
   for the gaps you care about: a cell is 3.4 arcminutes wide at 1024.
@@ -65,8 +98,18 @@ board, as a `mask`.
 | `depth` | The faintest detectable magnitude |
 | `seeing` | In arcseconds. A blank one fails a `max_seeing` cut. A log without this column is refused if it has an accepted row in a filter with `max_seeing` |
 
+| Candidates (CSV) | |
+|-|-|
+| `id` | Unrelated to the logs' ids. A repeated one is refused |
+| `ra`, `dec`, `rotation`, `filter`, `depth`, `seeing` | Read and refused as in a log's accepted row, with the depth and seeing that you expect. A candidate in an unrequired filter, or that fails the cuts, is set aside |
+
 Two million exposures of a 196-sensor camera, over half the sky at nside 1024, took a minute and a
 half on four cores, and 1.5 GB. Doubling nside takes about four times as long.
+
+With 100,000 exposures over 5,000 deg² at nside 1024, in four filters and with a camera 2 degrees
+wide, 300 picks from 20,000 candidates took 5 seconds and at most 0.6 GB, or 10 seconds when all the
+candidates overlapped. Planning holds every cell that a candidate could help, so doubling nside takes
+about four times the memory too.
 
 ## What's proved, and what's only tested
 [src/census.stet](src/census.stet) says what the figures mean, by trying every exposure on every

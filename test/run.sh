@@ -10,6 +10,11 @@ skydepth() {
 skydepth "$example/exposures.csv" > out
 diff "$example/report.txt" out
 
+skydepth --candidates "$example/candidates.csv" --night 2026-11-09 --picks 5 \
+  "$example/exposures.csv" > out
+{ cat "$example/report.txt"; echo; sed -n '/^    Picks for/,/^    Forecast/s/^    //p' "$example/../README.md"; } |
+  diff - out
+
 code=0
 skydepth missing.csv > out 2> err || code=$?
 test "$code" = 1
