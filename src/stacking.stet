@@ -10,7 +10,8 @@ import ./sky { Vector }
 // An exposure that counts.
 pub data Frame { axes: Axes, night: Night, weight: Weight }
 
-pub fn Frame.saw(self, direction: Vector, camera: Camera) -> Bool {
+// Nearly all of the time goes here, and a report is 8% slower if this is a call.
+pub inline fn Frame.saw(self, direction: Vector, camera: Camera) -> Bool {
   @axes.project(direction) is some(point) and camera.records(point, @night)
 }
 
