@@ -3,12 +3,29 @@ import ./camera { Camera }
 import ./depth { Weight }
 import ./nights { Night }
 import ./sky { Vector }
-import ./stacking { Band }
+import ./stacking { Band, Frame, Goal }
 
 // The weight and the nights that a cell lacks in one filter. Each is 0 or less once there's enough.
 pub data Need { weight: i128, nights: Int, has_tonight: Bool }
 
+// Whether this is just what the frames leave to do at a point, counted as the census counts.
+pub spec fn Need.is_left_by(
+  self,
+  frames: [Frame],
+  goal: Goal,
+  direction: Vector,
+  camera: Camera,
+  tonight: Night,
+) -> Bool {
+  @weight == goal.weight - stacking.total_weight(frames, direction, camera)
+    and @nights == goal.nights - stacking.separate_nights(frames, direction, camera)
+    and @has_tonight
+      == any frame in frames { frame.night == tonight and frame.saw(direction, camera) }
+}
+
 pub fn Need.at(direction: Vector, band: Band, camera: Camera, tonight: Night) -> Need {
+  claim result.is_left_by(band.frames, band.goal, direction, camera, tonight)
+
   stack = band.stack_at(direction, camera)
   Need {
     weight: band.goal.weight - stack.weight,
@@ -26,6 +43,28 @@ pub fn Need.after(self, weight: Weight) -> Need {
   Need { weight: @weight - weight, nights: @nights - Int(not @has_tonight), has_tonight: true }
 }
 
+// So after any number of picks, a need is met just when the report would say so.
+pub proof fn a_pick_counts_as_if_it_were_logged(
+  need: Need,
+  left: Need,
+  frames: [Frame],
+  picked: Frame,
+  goal: Goal,
+  direction: Vector,
+  camera: Camera,
+) {
+  require need.is_left_by(frames, goal, direction, camera, picked.night)
+  require left == if picked.saw(direction, camera) { need.after(picked.weight) } else { need }
+  claim left.is_left_by(frames + [picked], goal, direction, camera, picked.night)
+  claim left.is_met() == goal.is_met_by(frames + [picked], direction, camera)
+}
+
+// This is why a candidate's footprint can leave out the cells that it doesn't help at first.
+pub proof fn a_need_beyond_help_stays_so(need: Need, weight: Weight) {
+  require not need.can_be_helped()
+  claim not need.after(weight).can_be_helped() and need.after(weight).is_met() == need.is_met()
+}
+
 // How many cells an exposure would finish, meet and help.
 pub data Gain { finishes: Int = 0, meets: Int = 0, helps: Int = 0 }
 
@@ -38,12 +77,41 @@ pub fn Gain.add(edit self, other: Gain) {
 // There's a need for each of the plan's filters, in the same order.
 pub data Cell { needs: List<Need> }
 
+pub spec fn Cell.is_finished(self) -> Bool {
+  every need in @needs { need.is_met() }
+}
+
+// The next three say when an exposure that sees the cell counts it.
+pub spec fn Cell.is_helped_in(self, filter: Int) -> Bool {
+  @needs.get(filter) is some(need)
+    and (need.weight > 0 or (need.nights > 0 and not need.has_tonight))
+}
+
+pub spec fn Cell.is_met_by(self, filter: Int, weight: Weight) -> Bool {
+  @needs.get(filter) is some(need)
+    and not need.is_met()
+    and need.weight <= weight
+    and need.nights <= Int(not need.has_tonight)
+}
+
+pub spec fn Cell.is_finished_by(self, filter: Int, weight: Weight) -> Bool {
+  @is_met_by(filter, weight) and every at, need in @needs { at == filter or need.is_met() }
+}
+
 pub fn Cell.expose(edit self, filter: Int, weight: Weight) {
+  claim Int(@is_finished())
+    == Int((old self).is_finished()) + Int((old self).is_finished_by(filter, weight))
+
   @needs[filter] = @needs[filter].after(weight)
 }
 
 // What `expose` would do for this one cell.
 pub fn Cell.gain(self, filter: Int, weight: Weight) -> Gain {
+  claim result.finishes == Int(@is_finished_by(filter, weight))
+  claim result.meets == Int(@is_met_by(filter, weight))
+  claim result.helps == Int(@is_helped_in(filter))
+  claim result.finishes <= result.meets <= result.helps
+
   need = @needs[filter]
   if not need.can_be_helped() { return Gain {} }
   if not need.after(weight).is_met() { return Gain { helps: 1 } }
