@@ -98,7 +98,15 @@ pub spec fn Cell.is_finished_by(self, filter: Int, weight: Weight) -> Bool {
   @is_met_by(filter, weight) and every at, need in @needs { at == filter or need.is_met() }
 }
 
+// Whether this is `before` with one more exposure.
+pub spec fn Cell.follows(self, before: Cell, filter: Int, weight: Weight) -> Bool {
+  @needs.size == before.needs.size and every at, had in before.needs {
+    @needs[at] == if at == filter { had.after(weight) } else { had }
+  }
+}
+
 pub fn Cell.expose(edit self, filter: Int, weight: Weight) {
+  claim @follows(old self, filter, weight)
   claim Int(@is_finished())
     == Int((old self).is_finished()) + Int((old self).is_finished_by(filter, weight))
 
