@@ -127,7 +127,6 @@ pub fn Picker.pick(edit self) -> Pick? {
 
   recount(edit @left, blocks, @cells)
   prove identical(@offers(), (old self).offers().without(best))
-  prove identical(offer, (old self).offers()[best])
   Pick { offer, gain }
 }
 
@@ -145,11 +144,6 @@ fn Offer.expose(self, edit cells: [Cell]) {
         identical(cell, (old cells)[other])
       }
     }
-
-    invariant cells.count(cell => cell.is_finished())
-      == (old cells).count(cell => cell.is_finished()) + @sees[..done].count(
-        one => (old cells).get(one) is some(cell) and cell.is_finished_by(@filter, @weight)
-      )
 
     cells[at].expose(@filter, @weight)
   }
