@@ -48,3 +48,4 @@ None.
 - A candidate's id may not be repeated even by an identical row, or by one that would be set aside.
   Candidates that differ only in their ids are separate exposures, and each may be picked.
 - A candidate that reaches no promised cell isn't counted as set aside. It's just never picked.
+- `--picks` is read as a 64-bit integer, so a number above 2^63 - 1 is a bad command line.

@@ -1,7 +1,7 @@
 # skydepth
 
 Reports how much of a sky survey's promised area is finished, how that grew season by season, and
-what each unfinished region lacks.
+what each unfinished region lacks. It can also [pick what to observe](#choosing-what-to-observe).
 
     stet build
     tmp/main --survey example/survey.json --camera example/camera.csv example/exposures.csv
@@ -157,5 +157,20 @@ Besides their own tests, random surveys at both poles and across right ascension
 a separate slow model. They vary the longitude, filters, cuts, seasons, dying sensors and masks, and
 are also shuffled, reprocessed, and given extra exposures, extra masks and headers in any case.
 
-**Checked as it runs:** that a tile lies on the grid and splits evenly into cells, and that no cell is
-finished before the first season. Only a bug could break those, and the program would stop.
+**Proved of the picks,** given the cells that each candidate was found to reach, and what they lack:
+- Every pick helps some cell, and no candidate left at that point ranks above it. Its figures are
+  right for the picks before it, and it finishes exactly as many cells as it says.
+- No candidate is picked twice, and there's another pick to be had while any that's left helps a cell.
+- Which id ranks first doesn't depend on the candidates' order.
+- A pick leaves a cell lacking just the depth and nights that it would if the same exposure were
+  stacked with the logged ones.
+
+Finding those cells and the exposures that saw them is only tested. So are reading candidates and
+setting them aside, stopping at N, and adding up and printing the forecast. So, from the files to the
+output, it's tested and not proved that the forecast comes true and that the rows' order doesn't
+matter. Both are tried on random surveys and at full size, and the random surveys' picks are compared
+with the slow model's.
+
+**Checked as it runs:** that a tile lies on the grid and splits evenly into cells, that no cell is
+finished before the first season, and that no candidate lists a cell twice. Only a bug could break
+those, and the program would stop.
