@@ -1,5 +1,6 @@
 import ./exposures { Exposures }
 import ./pointing { Pointing }
+import ./regions
 import ./stacking { Goal }
 
 const goal = Goal { weight: 1, nights: 1 }
@@ -37,4 +38,19 @@ test "a footprint has just the promised cells that its frame would add, on any g
   all = List.filled_by(added, at => at)
   expect added > 0 and found.cells.size == added
   expect found.offers.map(offer => offer.sees) == [[], all, all]
+}
+
+// With so small a field, only a tile's own radius keeps a candidate that's in its far corner.
+test "a tiny camera that's aimed at each cell of the sky finds that cell" {
+  var promised = plan_around(0.0, 0.0, nside: 16)
+  promised.regions[0].shapes = [:circle(regions.Circle { ra: 0.0, dec: 0.0, radius: 180.0 })]
+  layout = camera.parse("x,y,width,height,status\n0,0,0.001,0.001,live")
+  candidates = grid.faces().flat_map(face => face.split(16)).map(cell => {
+    axes = Pointing.from_degrees(cell.center().ra, cell.center().dec, 0.0).axes()
+    Candidate { id: "", filter: 0, frame: Frame { axes, night: 0, weight: 1 } }
+  })
+
+  found = find(promised, layout, [Band.new(goal, [])], candidates, night: 0)
+  expect found.cells.size == candidates.size
+  expect found.offers.all(offer => offer.sees.size == 1)
 }
