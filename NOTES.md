@@ -1,7 +1,9 @@
 # Notes
 
 ## Open questions
-None.
+- Which of a night's exposures are the surplus, when there are more than `max_per_night`? The ticket
+  doesn't say. A cell keeps the deepest, since keeping the first or the latest would break rules 3
+  and 9. So a candidate can still help a cell whose night is full, by displacing a shallower exposure.
 
 ## Rules that must always hold
 1. A cell is finished exactly when every required filter has both its depth and its number of
@@ -20,6 +22,8 @@ None.
     each pick finishes.
 11. Every pick helps some cell, and no candidate left at that point ranked above it.
 12. The order of the candidates' rows never changes the output.
+13. No cell gets depth from more than `max_per_night` exposures of one night in that filter.
+14. Raising or removing a `max_per_night` never makes any cell shallower.
 
 ## Other rules that a user would notice
 - Depths are rounded to 0.001 magnitude as they're read, and pointings, rotations and sensors' edges
@@ -49,3 +53,4 @@ None.
   Candidates that differ only in their ids are separate exposures, and each may be picked.
 - A candidate that reaches no promised cell isn't counted as set aside. It's just never picked.
 - `--picks` is read as a 64-bit integer, so a number above 2^63 - 1 is a bad command line.
+- A `max_per_night` of `null` is the same as none, as it is for a filter's cuts.
