@@ -17,7 +17,7 @@ pub spec fn Need.is_left_by(
   camera: Camera,
   tonight: Night,
 ) -> Bool {
-  @weight == goal.weight - stacking.total_weight(frames, direction, camera)
+  @weight == goal.weight - stacking.total_weight(frames, goal.max_per_night, direction, camera)
     and @nights == goal.nights - stacking.separate_nights(frames, direction, camera)
     and @has_tonight
       == any frame in frames { frame.night == tonight and frame.saw(direction, camera) }

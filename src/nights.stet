@@ -5,6 +5,9 @@ import time
 // A night is known by the day number of the date on which it starts.
 pub type Night = Int
 
+// The most exposures of one night that a cell may stack in a filter.
+pub type Limit = Int where it >= 1
+
 // Degrees east of Greenwich.
 pub type Longitude = F64 where -180.0 <= it <= 180.0, "must be from -180 to 180 degrees"
 

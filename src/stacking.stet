@@ -3,7 +3,7 @@ part proofs/stacking
 
 import ./camera { Camera }
 import ./depth { Weight }
-import ./nights { Night }
+import ./nights { Limit, Night }
 import ./pointing { Axes }
 import ./sky { Vector }
 
@@ -15,19 +15,23 @@ pub inline fn Frame.saw(self, direction: Vector, camera: Camera) -> Bool {
   @axes.project(direction) is some(point) and camera.records(point, @night)
 }
 
-pub data Goal { weight: Weight, nights: Int }
+pub data Goal { weight: Weight, nights: Int, max_per_night: Limit? = none }
 
 // One required filter: its goal, and its frames.
 pub type Band { pub readonly goal: Goal, pub readonly frames: List<Frame> }
-  // The frames are in order of night.
   claim every later in 0..@frames.size {
-    every earlier in 0..later { @frames[earlier].night <= @frames[later].night }
+    every earlier in 0..later { @frames[earlier].may_precede(@frames[later]) }
   }
+
+// Frames are in order of night, with each night's deepest first.
+spec fn Frame.may_precede(self, other: Frame) -> Bool {
+  @night < other.night or (@night == other.night and @weight >= other.weight)
+}
 
 pub fn Band.new(goal: Goal, take frames: List<Frame>) -> Band {
   claim result.goal == goal and is_permutation(result.frames, old frames)
 
-  frames.sort_by(frame => frame.night)
+  frames.sort_by(frame => (frame.night, -frame.weight))
   Band { goal, frames }
 }
 
@@ -54,8 +58,32 @@ pub data Stack {
   met_on: Night? = none,  // The night on which it reached the goal.
 }
 
-pub spec fn total_weight(frames: [Frame], direction: Vector, camera: Camera) -> Int {
-  frames.sum(frame => if frame.saw(direction, camera) { frame.weight } else { 0 })
+// The frames that give the point its depth. They may come in any order, and whenever a night has
+// one too many, its shallowest is dropped.
+spec fn stacked(frames: [Frame], limit: Limit?, direction: Vector, camera: Camera) -> [Frame] {
+  last = frames.last() else return []
+  others = stacked(frames[..frames.size - 1], limit, direction, camera)
+  if not last.saw(direction, camera) { return others }
+
+  all = others + [last]
+  is_over = limit is some(most) and all.count(frame => frame.night == last.night) > most
+  if is_over and find_shallowest(all, last.night) is some(at) { all.without(at) } else { all }
+}
+
+spec fn find_shallowest(frames: [Frame], night: Night) -> Int? {
+  claim if result is some(at) { 0 <= at < frames.size and frames[at].night == night }
+  claim every frame in frames {
+    if frame.night == night { result is some(at) and frames[at].weight <= frame.weight }
+  }
+
+  last = try frames.last()
+  found = find_shallowest(frames[..frames.size - 1], night)
+  is_beaten = found is some(at) and frames[at].weight < last.weight
+  if last.night != night or is_beaten { found } else { frames.size - 1 }
+}
+
+pub spec fn total_weight(frames: [Frame], limit: Limit?, direction: Vector, camera: Camera) -> Int {
+  stacked(frames, limit, direction, camera).sum(frame => frame.weight)
 }
 
 // Counts the frames that saw the point on a night when no frame before them in the list did.
@@ -67,7 +95,7 @@ pub spec fn separate_nights(frames: [Frame], direction: Vector, camera: Camera) 
 }
 
 pub spec fn Goal.is_met_by(self, frames: [Frame], direction: Vector, camera: Camera) -> Bool {
-  total_weight(frames, direction, camera) >= @weight
+  total_weight(frames, @max_per_night, direction, camera) >= @weight
     and separate_nights(frames, direction, camera) >= @nights
 }
 
@@ -80,7 +108,7 @@ pub spec fn taken_before(night: Night, frames: [Frame]) -> [Frame] {
 }
 
 pub fn Band.stack_at(self, direction: Vector, camera: Camera) -> Stack {
-  claim result.weight == total_weight(@frames, direction, camera)
+  claim result.weight == total_weight(@frames, @goal.max_per_night, direction, camera)
   claim result.nights == separate_nights(@frames, direction, camera)
   claim (result.met_on is not none)
     == (result.weight >= @goal.weight and result.nights >= @goal.nights)
@@ -92,9 +120,9 @@ pub fn Band.stack_at(self, direction: Vector, camera: Camera) -> Stack {
   }
 
   var stack = Stack {}
-  var latest_night: Night? = none
+  var latest_night: Night? = none, seen_that_night = 0
   for at, frame in @frames {
-    invariant stack.weight == total_weight(@frames[..at], direction, camera)
+    invariant stack.weight == total_weight(@frames[..at], @goal.max_per_night, direction, camera)
     invariant stack.nights == separate_nights(@frames[..at], direction, camera)
     invariant every done in @frames[..at] {
       if done.saw(direction, camera) { latest_night is some(latest) and done.night <= latest }
@@ -119,9 +147,17 @@ pub fn Band.stack_at(self, direction: Vector, camera: Camera) -> Stack {
     }
 
     if not frame.saw(direction, camera) { continue }
+    if latest_night != frame.night {
+      stack.nights += 1
+      latest_night = frame.night
+      seen_that_night = 0
+    }
+
+    // A night's deepest frames come first, so the rest are the surplus.
+    seen_that_night += 1
+    if @goal.max_per_night is some(most) and seen_that_night > most { continue }
+
     stack.weight += frame.weight
-    if latest_night != frame.night { stack.nights += 1 }
-    latest_night = frame.night
     if stack.met_on is none and stack.weight >= @goal.weight and stack.nights >= @goal.nights {
       stack.met_on = frame.night
     }
@@ -153,6 +189,7 @@ pub proof fn another_frame_never_reduces_depth(
   camera: Camera,
 ) {
   require added_at < after.frames.size, identical(before.frames[..], after.frames.without(added_at))
+  require before.goal.max_per_night == after.goal.max_per_night
   claim after.stack_at(direction, camera).weight >= before.stack_at(direction, camera).weight
 }
 

@@ -60,21 +60,23 @@ pub proof fn alike_frames_meet_the_same_goals(
 proof fn covering_keeps_the_weight(
   frames: [Frame],
   more: [Frame],
+  limit: Limit?,
   direction: Vector,
   camera: Camera,
 ) {
   require is_covered(frames, more, direction, camera)
-  claim total_weight(frames, direction, camera) <= total_weight(more, direction, camera)
+  claim total_weight(frames, limit, direction, camera)
+    <= total_weight(more, limit, direction, camera)
   decreases frames.size
 
   if frames.last() is some(last) {
     others = frames[..frames.size - 1]
     if last.saw(direction, camera) {
       if more.find_where(frame => identical(frame, last)) is some(at) {
-        covering_keeps_the_weight(others, more.without(at), direction, camera)
+        covering_keeps_the_weight(others, more.without(at), limit, direction, camera)
       }
     } else {
-      covering_keeps_the_weight(others, more, direction, camera)
+      covering_keeps_the_weight(others, more, limit, direction, camera)
     }
   }
 }
@@ -90,7 +92,7 @@ pub proof fn covering_keeps_a_goal_met(
   require is_covered(frames, more, direction, camera)
   claim if goal.is_met_by(frames, direction, camera) { goal.is_met_by(more, direction, camera) }
 
-  covering_keeps_the_weight(frames, more, direction, camera)
+  covering_keeps_the_weight(frames, more, goal.max_per_night, direction, camera)
   prove every frame in frames {
     if frame.saw(direction, camera) {
       any other in more { identical(other, frame) }
@@ -110,6 +112,7 @@ pub proof fn a_better_frame_loses_nothing(
   had: Frame?,
   has: Frame?,
   later: [Frame],
+  limit: Limit?,
   direction: Vector,
   camera: Camera,
 ) {
@@ -122,7 +125,8 @@ pub proof fn a_better_frame_loses_nothing(
 
   spec before = earlier + listed(had) + later
   spec after = earlier + listed(has) + later
-  claim total_weight(after, direction, camera) >= total_weight(before, direction, camera)
+  claim total_weight(after, limit, direction, camera)
+    >= total_weight(before, limit, direction, camera)
   claim separate_nights(after, direction, camera) >= separate_nights(before, direction, camera)
 
   pigeonhole(
@@ -138,6 +142,7 @@ pub spec fn listed(frame: Frame?) -> [Frame] {
 
 pub proof fn a_mask_gains_nothing(
   frames: [Frame],
+  limit: Limit?,
   direction: Vector,
   camera: Camera,
   masked: Camera,
@@ -145,7 +150,8 @@ pub proof fn a_mask_gains_nothing(
 ) {
   require at < masked.sensors.size, masked.sensors[at].health is :mask(_)
   require identical(camera.sensors[..], masked.sensors.without(at))
-  claim total_weight(frames, direction, masked) <= total_weight(frames, direction, camera)
+  claim total_weight(frames, limit, direction, masked)
+    <= total_weight(frames, limit, direction, camera)
   claim separate_nights(frames, direction, masked) <= separate_nights(frames, direction, camera)
 
   pigeonhole(
