@@ -106,12 +106,13 @@ fn Search.at_cell(self, cell: Tile, patches: [Patch], bands: [Band], nearby: [In
   center = cell.center()
   if not patches.any(patch => patch.contains(center)) { return none }
 
-  // A need that can't be helped now can't be after any pick, so it's safe to leave out.
+  // A candidate that doesn't help now won't after any pick, so it's safe to leave out.
   direction = center.direction()
   lacking = bands.map(band => Need.at(direction, band, @camera, @night))
   helped_by = nearby.filter(at => {
     candidate = @candidates[at]
-    lacking[candidate.filter].can_be_helped() and candidate.frame.saw(direction, @camera)
+    lacking[candidate.filter].is_helped_by(candidate.frame.weight)
+      and candidate.frame.saw(direction, @camera)
   })
 
   if helped_by.is_empty() { return none }

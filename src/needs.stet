@@ -2,11 +2,19 @@
 import ./camera { Camera }
 import ./depth { Weight }
 import ./nights { Night }
+import ./quota { Quota }
 import ./sky { Vector }
 import ./stacking { Band, Frame, Goal }
 
 // The weight and the nights that a cell lacks in one filter. Each is 0 or less once there's enough.
-pub data Need { weight: i128, nights: Int, has_tonight: Bool }
+pub data Need {
+  weight: i128,
+  nights: Int,
+  has_tonight: Bool,
+
+  // Tonight's, if the filter has a limit. There are millions of needs, so the box keeps them small.
+  quota: Box<Quota>? = none,
+}
 
 // Whether this is just what the frames leave to do at a point, counted as the census counts.
 pub spec fn Need.is_left_by(
@@ -31,16 +39,41 @@ pub fn Need.at(direction: Vector, band: Band, camera: Camera, tonight: Night) ->
     weight: band.goal.weight - stack.weight,
     nights: band.goal.nights - stack.nights,
     has_tonight: band.frames.any(frame => frame.night == tonight and frame.saw(direction, camera)),
+    quota: quota_at(direction, band, camera, tonight),
   }
+}
+
+fn quota_at(direction: Vector, band: Band, camera: Camera, tonight: Night) -> Box<Quota>? {
+  var used = Quota.new(try band.goal.max_per_night)
+  for frame in band.frames {
+    if frame.night == tonight and frame.saw(direction, camera) { used.add(frame.weight) }
+  }
+
+  Box.of(used)
 }
 
 pub fn Need.is_met(self) -> Bool { @weight <= 0 and @nights <= 0 }
 
-pub fn Need.can_be_helped(self) -> Bool { @weight > 0 or (@nights > 0 and not @has_tonight) }
+// What an exposure of this weight would add to the stack tonight, less any that it would displace.
+fn Need.credit(self, weight: Weight) -> i128 {
+  if @quota is some(used) { max(weight - used.bar(), 0) } else { weight }
+}
+
+pub fn Need.is_helped_by(self, weight: Weight) -> Bool {
+  (@weight > 0 and @credit(weight) > 0) or (@nights > 0 and not @has_tonight)
+}
+
+fn Need.expose(edit self, weight: Weight) {
+  @weight -= @credit(weight)
+  @nights -= Int(not @has_tonight)
+  @has_tonight = true
+  if edit @quota is some(used) { used.add(weight) }
+}
 
 // What's left after an exposure of this weight tonight.
-pub fn Need.after(self, weight: Weight) -> Need {
-  Need { weight: @weight - weight, nights: @nights - Int(not @has_tonight), has_tonight: true }
+pub fn Need.after(take self, weight: Weight) -> Need {
+  @expose(weight)
+  self
 }
 
 // So after any number of picks, a need is met just when the report would say so.
@@ -60,9 +93,9 @@ pub proof fn a_pick_counts_as_if_it_were_logged(
 }
 
 // This is why a candidate's footprint can leave out the cells that it doesn't help at first.
-pub proof fn a_need_beyond_help_stays_so(need: Need, weight: Weight) {
-  require not need.can_be_helped()
-  claim not need.after(weight).can_be_helped() and need.after(weight).is_met() == need.is_met()
+pub proof fn a_need_beyond_help_stays_so(need: Need, weight: Weight, other: Weight) {
+  require not need.is_helped_by(weight)
+  claim not need.after(other).is_helped_by(weight) and need.after(weight).is_met() == need.is_met()
 }
 
 // How many cells an exposure would finish, meet and help.
@@ -82,15 +115,16 @@ pub spec fn Cell.is_finished(self) -> Bool {
 }
 
 // The next three say when an exposure that sees the cell counts it.
-pub spec fn Cell.is_helped_in(self, filter: Int) -> Bool {
+pub spec fn Cell.is_helped_by(self, filter: Int, weight: Weight) -> Bool {
   @needs.get(filter) is some(need)
-    and (need.weight > 0 or (need.nights > 0 and not need.has_tonight))
+    and ((need.weight > 0 and need.credit(weight) > 0)
+      or (need.nights > 0 and not need.has_tonight))
 }
 
 pub spec fn Cell.is_met_by(self, filter: Int, weight: Weight) -> Bool {
   @needs.get(filter) is some(need)
     and not need.is_met()
-    and need.weight <= weight
+    and need.weight <= need.credit(weight)
     and need.nights <= Int(not need.has_tonight)
 }
 
@@ -110,19 +144,21 @@ pub fn Cell.expose(edit self, filter: Int, weight: Weight) {
   claim Int(@is_finished())
     == Int((old self).is_finished()) + Int((old self).is_finished_by(filter, weight))
 
-  @needs[filter] = @needs[filter].after(weight)
+  @needs[filter].expose(weight)
 }
 
 // What `expose` would do for this one cell.
 pub fn Cell.gain(self, filter: Int, weight: Weight) -> Gain {
   claim result.finishes == Int(@is_finished_by(filter, weight))
   claim result.meets == Int(@is_met_by(filter, weight))
-  claim result.helps == Int(@is_helped_in(filter))
+  claim result.helps == Int(@is_helped_by(filter, weight))
   claim result.finishes <= result.meets <= result.helps
 
   need = @needs[filter]
-  if not need.can_be_helped() { return Gain {} }
-  if not need.after(weight).is_met() { return Gain { helps: 1 } }
+  if not need.is_helped_by(weight) { return Gain {} }
+  if need.weight > need.credit(weight) or need.nights > Int(not need.has_tonight) {
+    return Gain { helps: 1 }
+  }
 
   for at, other in @needs {
     if at != filter and not other.is_met() { return Gain { meets: 1, helps: 1 } }

@@ -1,3 +1,4 @@
+import ./nights { Limit }
 import ./pointing { Pointing }
 import ./stacking { Frame, Goal }
 
@@ -8,18 +9,18 @@ fn frame(night: Night, weight: Weight, ra: F64 = 0.0) -> Frame {
 }
 
 // The need at the origin, for a goal of weight 10 on two nights.
-fn need_after(take frames: List<Frame>) -> Need {
+fn need_after(take frames: List<Frame>, max_per_night: Limit? = none) -> Need {
   Need.at(
     sky.Position { ra: 0.0, dec: 0.0 }.direction(),
-    Band.new(Goal { weight: 10, nights: 2 }, frames),
+    Band.new(Goal { weight: 10, nights: 2, max_per_night }, frames),
     camera.parse("x,y,width,height,status\n0,0,2,2,live"),
     planned_night,
   )
 }
 
 // What an exposure gives a cell that has these frames, and needs no other filter.
-fn gain_after(take frames: List<Frame>, weight: Weight) -> Gain {
-  Cell { needs: [need_after(frames)] }.gain(0, weight)
+fn gain_after(take frames: List<Frame>, weight: Weight, max_per_night: Limit? = none) -> Gain {
+  Cell { needs: [need_after(frames, max_per_night)] }.gain(0, weight)
 }
 
 const finishing = Gain { finishes: 1, meets: 1, helps: 1 }
@@ -56,4 +57,30 @@ test "only the last filter to be met finishes a cell" {
   expect cell.gain(1, 1) == Gain { meets: 1, helps: 1 }
   cell.expose(0, 1)
   expect (cell.gain(0, 1), cell.gain(1, 1)) == (Gain {}, finishing)
+}
+
+test "on a full night, an exposure gives only what it has over the shallowest" {
+  logged = [frame(6, 1), frame(planned_night, 2), frame(planned_night, 4)]
+  expect gain_after(logged, each(1, 2), max_per_night: 2) == Gain {}
+  expect gain_after(logged, each(3, 4), max_per_night: 2) == Gain { helps: 1 }
+  expect gain_after(logged, 5, max_per_night: 2) == finishing
+}
+
+test "neither another night's frames nor those that missed the cell fill tonight" {
+  logged = [frame(6, 9), frame(6, 9), frame(planned_night, 9, ra: 5.0)]
+  expect gain_after(logged, 1, max_per_night: 1) == finishing
+}
+
+test "picks share a night's limit with the log, and with each other" (
+  logged: List<u8>,
+  picked: List<u8>,
+) {
+  limit = each(1, 2, 5)
+  var frames = logged.map(weight => frame(planned_night, i128(weight) + 1))
+  var need = need_after(frames, limit)
+  for weight in picked {
+    need.expose(i128(weight) + 1)
+    frames.push(frame(planned_night, i128(weight) + 1))
+    expect need == need_after(frames, limit)
+  }
 }

@@ -17,7 +17,7 @@ pub spec fn Offer.meets(self, cells: [Cell]) -> Int {
 }
 
 pub spec fn Offer.helps(self, cells: [Cell]) -> Int {
-  @sees.count(at => cells.get(at) is some(cell) and cell.is_helped_in(@filter))
+  @sees.count(at => cells.get(at) is some(cell) and cell.is_helped_by(@filter, @weight))
 }
 
 pub spec fn Offer.would_gain(self, gain: Gain, cells: [Cell]) -> Bool {
