@@ -40,6 +40,9 @@ earlier picks, a candidate:
 - **meets** those that are short in its filter before, and have that filter's depth and nights after
 - **helps** those to which it gives depth or a new night that they lack in its filter
 
+Picks share a filter's `max_per_night` with that night's logged exposures. Once a cell's night is full,
+a candidate gives it depth only by displacing a shallower exposure.
+
 The one that finishes most is picked next. Ties go to the one that meets most, then helps most, then
 has the first id in byte order. Picking stops early if no candidate that's left helps any cell. The
 forecast is the whole survey's finished area after the last pick. With `--json`, all of this is under
@@ -54,6 +57,10 @@ night, log what you've taken and remove it from the candidates, or it may be pic
   for the gaps you care about: a cell is 3.4 arcminutes wide at 1024.
 - Depths stack as `1.25 log10(Σ 10^(0.8 m))`, so two equal exposures gain 0.376 magnitude.
 - A night runs from noon to noon at the telescope, and has the date on which it starts.
+- In a filter with `max_per_night`, each cell stacks only that many of each night's exposures: the
+  deepest of those that saw it. With a limit of 2, three exposures of depth 24 in one night reach
+  24.376, as two do, and one more on the next night makes 24.596. An exposure can be surplus on one
+  cell and count on another, and the report lists it as counted either way.
 - Rows with the same id are copies of one exposure. Its deepest usable copy counts, so that adding
   an accepted copy never reduces depth. A rejected copy withdraws its own version and earlier ones.
   To correct a depth downward, mark the old version rejected.
@@ -74,7 +81,7 @@ two names for one of these columns, such as `depth` and `DEPTH`, is refused.
 |-|-|
 | `name`, `nside` | The report's title, and the grid's resolution, which is a power of two |
 | `longitude` | The telescope's, east of Greenwich, from -180 to 180 |
-| `filters` | Each has a `name`, and the `depth` and `nights` that every cell needs. `max_seeing` and `min_exposure_depth` are optional cuts on exposures |
+| `filters` | Each has a `name`, and the `depth` and `nights` that every cell needs. `max_seeing` and `min_exposure_depth` are optional cuts on exposures. `max_per_night` is an optional whole number from 1: the most exposures from any one night that a cell stacks |
 | `seasons` | In order, each with a `name` and the night that it `starts` |
 | `regions` | Each has a `name`, and is the union of its `shapes`. A `circle` has `ra`, `dec` and `radius`. A `box` runs east from `ra_from` to `ra_to`, through 0 if need be, and from `dec_from` to `dec_to` |
 

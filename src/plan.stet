@@ -18,6 +18,7 @@ pub data Filter {
   nights: NightCount,
   max_seeing: Seeing? = none,
   min_exposure_depth: Magnitude? = none,
+  max_per_night: nights.Limit? = none,
 }
 
 // A season lasts until the next one starts, and the last has no end.

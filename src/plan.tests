@@ -48,3 +48,16 @@ test "a bad plan is refused, with the reason" {
     expect refusal(() => parse(sample.replace(good, bad))) == message
   }
 }
+
+fn with_limit(value: Str) -> Text { sample.replace("1.5", `1.5, "max_per_night": ` + value) }
+
+expect parse(with_limit("1")).filters[0].max_per_night == 1
+expect parse(with_limit("null")) == parse(sample)
+
+test "a bad max_per_night is refused as a bad nights is" {
+  bad = each("0", "-1", "1.5", `"2"`, "true", "[2]", "9223372036854775808")
+  message = refusal(() => parse(with_limit(bad)))
+  expect message.contains("max_per_night")
+  expect message.replace("max_per_night", "nights")
+    == refusal(() => parse(sample.replace(`"nights": 2`, `"nights": ` + bad)))
+}

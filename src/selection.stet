@@ -25,7 +25,11 @@ fn cuts_of(filter: Filter) -> Cuts {
 }
 
 fn goal_of(filter: Filter) -> Goal {
-  Goal { weight: depth.weight_of(depth.millimag(filter.depth)), nights: filter.nights }
+  Goal {
+    weight: depth.weight_of(depth.millimag(filter.depth)),
+    nights: filter.nights,
+    max_per_night: filter.max_per_night,
+  }
 }
 
 pub fn judge(exposure: Exposure, plan: Plan) -> Verdict {
@@ -73,7 +77,11 @@ pub spec fn frames_for(filter: Filter, exposures: [Exposure], plan: Plan) -> [Fr
 
 // What the plan asks of a filter. The claims check `goal_of` against this.
 pub spec fn goal_for(filter: Filter) -> Goal {
-  Goal { weight: depth.weight_of(depth.millimag(filter.depth)), nights: filter.nights }
+  Goal {
+    weight: depth.weight_of(depth.millimag(filter.depth)),
+    nights: filter.nights,
+    max_per_night: filter.max_per_night,
+  }
 }
 
 // Each band asks for just what the plan does, and has one frame for each exposure that counts.

@@ -4,8 +4,13 @@ part of census
 
 // Whether the point has at least the depth and the nights that it had in `before`.
 spec fn Survey.has_kept(self, before: Survey, filter: Filter, direction: Vector) -> Bool {
-  stacking.total_weight(@frames(filter), none, direction, @camera)
-      >= stacking.total_weight(before.frames(filter), none, direction, before.camera)
+  stacking.total_weight(@frames(filter), filter.max_per_night, direction, @camera)
+      >= stacking.total_weight(
+        before.frames(filter),
+        filter.max_per_night,
+        direction,
+        before.camera,
+      )
     and stacking.separate_nights(@frames(filter), direction, @camera)
       >= stacking.separate_nights(before.frames(filter), direction, before.camera)
 }
@@ -62,7 +67,9 @@ pub proof fn an_accepted_copy_never_reduces_depth(
     }
   }
 
-  stacking.a_better_frame_loses_nothing(earlier, had, has, later, none, direction, before.camera)
+  stacking.a_better_frame_loses_nothing(
+    earlier, had, has, later, filter.max_per_night, direction, before.camera,
+  )
 }
 
 proof fn frames_around(survey: Survey, at: Size, filter: Filter) {
@@ -90,7 +97,9 @@ pub proof fn a_mask_never_adds_depth(
   claim before.has_kept(after, filter, direction)
 
   if before.frames(filter) returns frames {
-    stacking.a_mask_gains_nothing(frames, none, direction, before.camera, masked, at)
+    stacking.a_mask_gains_nothing(
+      frames, filter.max_per_night, direction, before.camera, masked, at,
+    )
   }
 }
 
