@@ -21,7 +21,14 @@ pub type Status = live | dead | mask
 // A night is the day number of its date.
 pub data Sensor { x: F64, y: F64, width: F64, height: F64, status: Status, dead_since: Int? = none }
 
-pub data Filter { name: Text, depth: F64, nights: Int, max_seeing: F64?, min_exposure_depth: F64? }
+pub data Filter {
+  name: Text,
+  depth: F64,
+  nights: Int,
+  max_seeing: F64?,
+  min_exposure_depth: F64?,
+  max_per_night: Int?,
+}
 
 // What's promised is a circle and a box, both around `middle`.
 pub data Survey {
@@ -123,10 +130,16 @@ pub fn Reached.meets(self, filter: Filter) -> Bool {
   @depth >= filter.depth and @nights >= filter.nights
 }
 
-fn Survey.stack(self, rows: [Row]) -> Reached {
-  var sum = 0.0
-  for row in rows { sum += F64(10).pow(0.8 * row.depth) }
-  Reached { depth: 1.25 * sum.log10(), nights: Set.of(rows.map(row => @night_of(row))).size }
+fn Survey.stack(self, filter: Filter, rows: [Row]) -> Reached {
+  var sum = 0.0, by_night = Map<Int, Int>()
+  for row in rows.sorted_by(row => -row.depth) {
+    edit taken = by_night.get_or_insert(@night_of(row), 0)
+    if taken == filter.max_per_night { continue }
+    taken += 1
+    sum += F64(10).pow(0.8 * row.depth)
+  }
+
+  Reached { depth: 1.25 * sum.log10(), nights: by_night.size }
 }
 
 pub data Cell {
@@ -145,18 +158,19 @@ pub fn Survey.measure(self) -> List<Cell> {
     for season in 0..@seasons.size {
       for at, filter in @filters {
         so_far = seen[at].filter(row => @season_of(row) <= season)
-        if not @stack(so_far).meets(filter) { is_finished_by[season] = false }
+        if not @stack(filter, so_far).meets(filter) { is_finished_by[season] = false }
       }
     }
 
-    Cell { place, reached: seen.map(rows => @stack(rows)), is_finished_by }
+    reached = List.filled_by(@filters.size, at => @stack(@filters[at], seen[at]))
+    Cell { place, reached, is_finished_by }
   })
 }
 
 pub data Pick { row: Row, finishes: Int = 0, meets: Int = 0, helps: Int = 0 }
 
 fn Survey.stack_in(self, filter: Filter, rows: [Row]) -> Reached {
-  @stack(rows.filter(row => row.filter == filter.name))
+  @stack(filter, rows.filter(row => row.filter == filter.name))
 }
 
 fn Survey.are_enough(self, rows: [Row]) -> Bool {
@@ -176,7 +190,7 @@ fn Survey.weigh(self, row: Row, filter: Filter, cells: [History]) -> Pick {
     pick.finishes += Int(not @are_enough(cell.rows) and @are_enough(rows))
     pick.meets += Int(not before.meets(filter) and after.meets(filter))
     pick.helps += Int(
-      before.depth < filter.depth
+      (before.depth < filter.depth and after.depth > before.depth)
         or (before.nights < filter.nights and after.nights > before.nights)
     )
   }

@@ -67,6 +67,7 @@ fn random_filter(edit rng: random.Rng, name: Str) -> Filter {
     nights,
     max_seeing: if rng.below(2) == 0 { F64(13 + rng.below(2)) / 10.0 } else { none },
     min_exposure_depth: if rng.below(2) == 0 { F64(2260 + rng.below(20)) / 100.0 } else { none },
+    max_per_night: if rng.below(2) == 0 { 1 + rng.below(3) } else { none },
   }
 }
 
@@ -170,6 +171,7 @@ fn filter_text(filter: Filter) -> Text {
     """
   if filter.max_seeing is some(limit) { text.add(`, "max_seeing": ` + "{limit}") }
   if filter.min_exposure_depth is some(limit) { text.add(`, "min_exposure_depth": ` + "{limit}") }
+  if filter.max_per_night is some(limit) { text.add(`, "max_per_night": ` + "{limit}") }
   text + "}"
 }
 
@@ -361,6 +363,11 @@ test "rejected exposures, or a dead or masked camera, leave every cell unobserve
   }
 }
 
+fn expect_no_less_progress(after: Summary, before: Summary) {
+  for at, season in before.seasons { expect after.seasons[at].finished >= season.finished }
+  for at, filter in before.filters { expect after.filters[at].met >= filter.met }
+}
+
 test "an accepted exposure or copy never undoes progress" (seed: u16, site: Site, is_copy: Bool) {
   var rng = random.new(seed)
   var survey = random_survey(edit rng, site)
@@ -379,10 +386,7 @@ test "an accepted exposure or copy never undoes progress" (seed: u16, site: Site
     seeing: random_seeing(edit rng),
   })
 
-  after = run(survey)
-
-  for at, season in before.seasons { expect after.seasons[at].finished >= season.finished }
-  for at, filter in before.filters { expect after.filters[at].met >= filter.met }
+  expect_no_less_progress(run(survey), before)
 }
 
 test "a mask never adds progress" (seed: u16, site: Site) {
@@ -395,6 +399,16 @@ test "a mask never adds progress" (seed: u16, site: Site) {
 
   for at, season in before.seasons { expect after.seasons[at].finished <= season.finished }
   for at, filter in before.filters { expect after.filters[at].met <= filter.met }
+}
+
+test "raising or removing a limit never undoes progress" (seed: u16, site: Site, is_removed: Bool) {
+  var rng = random.new(seed)
+  var survey = random_survey(edit rng, site)
+  (changed, limit) = (rng.below(survey.filters.size), 1 + rng.below(2))
+  survey.filters[changed].max_per_night = limit
+  before = run(survey)
+  survey.filters[changed].max_per_night = if is_removed { none } else { limit + 1 }
+  expect_no_less_progress(run(survey), before)
 }
 
 // Adds columns of zeros to a file, and writes each name in lower, upper or mixed case.
