@@ -71,10 +71,10 @@ test "neither another night's frames nor those that missed the cell fill tonight
   expect gain_after(logged, 1, max_per_night: 1) == finishing
 }
 
-test "picks share a night's limit with the log, and with each other" (
-  logged: List<u8>,
-  picked: List<u8>,
-) {
+// A few times the largest limit below. The claims are slow to check on long lists.
+type Run = List<u8> where it.size <= 20
+
+test "picks share a night's limit with the log, and with each other" (logged: Run, picked: Run) {
   limit = each(1, 2, 5)
   var frames = logged.map(weight => frame(planned_night, i128(weight) + 1))
   var need = need_after(frames, limit)
