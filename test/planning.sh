@@ -47,17 +47,31 @@ grep -qFx 'Picks for the night of 2024-06-01: 300 of 20,000 offered, 0 set aside
 plan reordered.csv > reordered
 diff planned reordered
 
-# The forecast comes true. An area is printed finely enough to show a single cell.
-awk -F '[ ,]' 'NR == FNR { if ($5 == "finishes") picked[$2] = 1; next } FNR == 1 || $1 in picked' \
-  planned candidates.csv > taken.csv
-skydepth taken.csv > after
-forecast=$(sed -n 's/^Forecast: //p' planned)
-test "$forecast" != "$(sed -n 's/^Finished: //p' planned)"
-test "$forecast" = "$(sed -n 's/^Finished: //p' after)"
+# Takes the candidates that were planned, and checks that the forecast comes true. An area is printed
+# finely enough to show a single cell.
+check_forecast() {
+  awk -F '[ ,]' 'NR == FNR { if ($5 == "finishes") picked[$2] = 1; next } FNR == 1 || $1 in picked' \
+    planned "$1" > taken.csv
+  skydepth taken.csv > after
+  forecast=$(sed -n 's/^Forecast: //p' planned)
+  test "$forecast" != "$(sed -n 's/^Finished: //p' planned)"
+  test "$forecast" = "$(sed -n 's/^Finished: //p' after)"
+}
+
+check_forecast candidates.csv
 
 # The slowest case: every candidate overlaps every pick, and no cell is ever deep enough.
-awk -F , -v OFS=, 'NR > 1 { $3 = 10 + rand() / 2; $4 = -20 + rand() / 2 } 1' candidates.csv > crowded.csv
+# slow/planning.sh runs it with all of the candidates.
+thousands=${CROWD_THOUSANDS:-3}
+head -n $((1000 * thousands + 1)) candidates.csv |
+  awk -F , -v OFS=, 'NR > 1 { $3 = 10 + rand() / 2; $4 = -20 + rand() / 2 } 1' > crowded.csv
 sed 's/"depth": 25/"depth": 28/g' survey.json > deeper.json
 mv deeper.json survey.json
 plan crowded.csv > planned
-grep -qF '300 of 20,000 offered' planned
+grep -qF "300 of $thousands,000 offered" planned
+
+# With a limit, the crowded picks soon fill the night, and go on by displacing each other.
+sed 's/"depth": 28, "nights": 14/"depth": 25.2, "nights": 1, "max_per_night": 2/g' survey.json > limited.json
+mv limited.json survey.json
+plan crowded.csv > planned
+check_forecast crowded.csv

@@ -11,13 +11,14 @@ repeat() {
 
 # Takes a setting such as copies=1000. The other lists are short.
 run_with() (
-  regions=1 shapes=1 patches=1 masks=1 exposures=1 copies=1
+  regions=1 shapes=1 patches=1 masks=1 exposures=1 copies=1 limit=
   eval "$1"
+  max_per_night=${limit:+', "max_per_night": '$limit}
   circle='"{\"type\": \"circle\", \"radius\": 0.5, \"ra\": " i % 360 ", \"dec\": " int(i / 360) - 70 "}"'
   region='"{\"name\": \"" i "\", \"shapes\": [" '"$circle"' "]}"'
   cat > survey.json <<END
 {"name": "Long", "nside": 512, "longitude": 0,
- "filters": [{"name": "g", "depth": 24, "nights": 1}],
+ "filters": [{"name": "g", "depth": 24, "nights": 1$max_per_night}],
  "seasons": [{"name": "All", "starts": "2020-01-01"}],
  "regions": [{"name": "All", "shapes": [$(repeat $shapes , "$circle")]},
              $(repeat $regions , "$region")]}
@@ -45,4 +46,5 @@ run_with shapes=50000
 run_with patches=100000
 run_with masks=100000
 run_with exposures=500000
+run_with 'exposures=500000 limit=250000'
 run_with copies=500000
