@@ -1,5 +1,5 @@
 // Stacks the exposures that saw a point of sky, and decides whether it's finished.
-part proofs/stacking
+part proofs/limit, proofs/stacking
 
 import ./camera { Camera }
 import ./depth { Weight }
@@ -58,16 +58,22 @@ pub data Stack {
   met_on: Night? = none,  // The night on which it reached the goal.
 }
 
-// The frames that give the point its depth. They may come in any order, and whenever a night has
-// one too many, its shallowest is dropped.
+// The frames that give the point its depth. They may come in any order.
 spec fn stacked(frames: [Frame], limit: Limit?, direction: Vector, camera: Camera) -> [Frame] {
+  claim every frame in result { frame.saw(direction, camera) }
+  claim every frame: Frame { result.count_of(frame) <= frames.count_of(frame) }
+
   last = frames.last() else return []
   others = stacked(frames[..frames.size - 1], limit, direction, camera)
-  if not last.saw(direction, camera) { return others }
+  if last.saw(direction, camera) { stacked_with(others, last, limit) } else { others }
+}
 
-  all = others + [last]
-  is_over = limit is some(most) and all.count(frame => frame.night == last.night) > most
-  if is_over and find_shallowest(all, last.night) is some(at) { all.without(at) } else { all }
+// If the new frame gives its night one too many, that night's shallowest is dropped.
+spec fn stacked_with(kept: [Frame], added: Frame, limit: Limit?) -> [Frame] {
+  opaque
+  all = kept + [added]
+  is_over = limit is some(most) and all.count(frame => frame.night == added.night) > most
+  if is_over and find_shallowest(all, added.night) is some(at) { all.without(at) } else { all }
 }
 
 spec fn find_shallowest(frames: [Frame], night: Night) -> Int? {
@@ -132,6 +138,10 @@ pub fn Band.stack_at(self, direction: Vector, camera: Camera) -> Stack {
       any done in @frames[..at] { done.night == latest and done.saw(direction, camera) }
     }
 
+    invariant if latest_night is some(latest) {
+      seen_that_night == count_seen(1, latest, @frames[..at], direction, camera)
+    }
+
     invariant (stack.met_on is not none)
       == (stack.weight >= @goal.weight and stack.nights >= @goal.nights)
     invariant every night: Night {
@@ -144,6 +154,11 @@ pub fn Band.stack_at(self, direction: Vector, camera: Camera) -> Stack {
         taken_before(night, @frames[..at + 1]),
         if frame.night < night { @frames[..at + 1] } else { taken_before(night, @frames[..at]) },
       )
+    }
+
+    proof next_in_order(@frames, at, @goal.max_per_night, direction, camera)
+    prove if latest_night != frame.night {
+      count_seen(1, frame.night, @frames[..at], direction, camera) == 0
     }
 
     if not frame.saw(direction, camera) { continue }
@@ -191,6 +206,9 @@ pub proof fn another_frame_never_reduces_depth(
   require added_at < after.frames.size, identical(before.frames[..], after.frames.without(added_at))
   require before.goal.max_per_night == after.goal.max_per_night
   claim after.stack_at(direction, camera).weight >= before.stack_at(direction, camera).weight
+
+  limit = before.goal.max_per_night
+  seeing_more_weighs_more(before.frames, limit, camera, after.frames, limit, camera, direction)
 }
 
 pub proof fn unseen_sky_is_never_finished(band: Band, direction: Vector, camera: Camera) {

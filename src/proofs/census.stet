@@ -103,6 +103,38 @@ pub proof fn a_mask_never_adds_depth(
   }
 }
 
+pub proof fn raising_a_limit_never_reduces_depth(
+  survey: Survey,
+  filter: Filter,
+  raised: nights.Limit?,
+  direction: Vector,
+) {
+  require stacking.is_no_stricter(raised, filter.max_per_night)
+
+  spec after = Filter { ..filter, max_per_night: raised }
+  claim stacking.total_weight(survey.frames(after), raised, direction, survey.camera)
+    >= stacking.total_weight(survey.frames(filter), filter.max_per_night, direction, survey.camera)
+
+  a_limit_changes_no_frame(survey.exposures, filter, raised, survey.plan)
+  if survey.frames(filter) returns frames {
+    stacking.a_higher_limit_loses_nothing(
+      frames, filter.max_per_night, raised, direction, survey.camera,
+    )
+  }
+}
+
+proof fn a_limit_changes_no_frame(
+  exposures: [Exposure],
+  filter: Filter,
+  limit: nights.Limit?,
+  plan: Plan,
+) {
+  claim identical(
+    selection.frames_for(Filter { ..filter, max_per_night: limit }, exposures, plan),
+    selection.frames_for(filter, exposures, plan),
+  )
+}
+
 pub proof fn the_order_of_exposures_changes_no_count(
   a: Survey,
   reordered: List<Exposure>,

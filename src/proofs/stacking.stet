@@ -57,26 +57,27 @@ pub proof fn alike_frames_meet_the_same_goals(
   }
 }
 
-proof fn covering_keeps_the_weight(
+proof fn covering_keeps_the_counts(
+  least: Int,
+  night: Int,
   frames: [Frame],
   more: [Frame],
-  limit: Limit?,
   direction: Vector,
   camera: Camera,
 ) {
   require is_covered(frames, more, direction, camera)
-  claim total_weight(frames, limit, direction, camera)
-    <= total_weight(more, limit, direction, camera)
+  claim count_seen(least, night, frames, direction, camera)
+    <= count_seen(least, night, more, direction, camera)
   decreases frames.size
 
   if frames.last() is some(last) {
     others = frames[..frames.size - 1]
     if last.saw(direction, camera) {
       if more.find_where(frame => identical(frame, last)) is some(at) {
-        covering_keeps_the_weight(others, more.without(at), limit, direction, camera)
+        covering_keeps_the_counts(least, night, others, more.without(at), direction, camera)
       }
     } else {
-      covering_keeps_the_weight(others, more, limit, direction, camera)
+      covering_keeps_the_counts(least, night, others, more, direction, camera)
     }
   }
 }
@@ -92,7 +93,17 @@ pub proof fn covering_keeps_a_goal_met(
   require is_covered(frames, more, direction, camera)
   claim if goal.is_met_by(frames, direction, camera) { goal.is_met_by(more, direction, camera) }
 
-  covering_keeps_the_weight(frames, more, goal.max_per_night, direction, camera)
+  prove every least: Weight {
+    every night: Int {
+      count_seen(least, night, frames, direction, camera)
+        <= count_seen(least, night, more, direction, camera)
+    }
+  } by {
+    covering_keeps_the_counts(least, night, frames, more, direction, camera)
+  }
+
+  limit = goal.max_per_night
+  seeing_more_weighs_more(frames, limit, camera, more, limit, camera, direction)
   prove every frame in frames {
     if frame.saw(direction, camera) {
       any other in more { identical(other, frame) }
@@ -129,6 +140,7 @@ pub proof fn a_better_frame_loses_nothing(
     >= total_weight(before, limit, direction, camera)
   claim separate_nights(after, direction, camera) >= separate_nights(before, direction, camera)
 
+  seeing_more_weighs_more(before, limit, camera, after, limit, camera, direction)
   pigeonhole(
     nights_seen(before, direction, camera),
     night => night,
@@ -154,6 +166,7 @@ pub proof fn a_mask_gains_nothing(
     <= total_weight(frames, limit, direction, camera)
   claim separate_nights(frames, direction, masked) <= separate_nights(frames, direction, camera)
 
+  seeing_more_weighs_more(frames, limit, masked, frames, limit, camera, direction)
   pigeonhole(
     nights_seen(frames, direction, masked),
     night => night,
