@@ -29,6 +29,26 @@ pub spec fn Need.is_left_by(
     and @nights == goal.nights - stacking.separate_nights(frames, direction, camera)
     and @has_tonight
       == any frame in frames { frame.night == tonight and frame.saw(direction, camera) }
+    and @quota?.limit == goal.max_per_night
+    and if @quota is some(used) {
+      is_filled_by(used.value, frames, direction, camera, tonight)
+    } else {
+      true
+    }
+}
+
+// Whether the quota has the deepest of tonight's frames that saw the point.
+spec fn is_filled_by(
+  used: Quota,
+  frames: [Frame],
+  direction: Vector,
+  camera: Camera,
+  tonight: Night,
+) -> Bool {
+  every least: Weight {
+    used.count_from(least)
+      == min(stacking.count_seen(least, tonight, frames, direction, camera), used.limit)
+  }
 }
 
 pub fn Need.at(direction: Vector, band: Band, camera: Camera, tonight: Night) -> Need {
@@ -44,8 +64,15 @@ pub fn Need.at(direction: Vector, band: Band, camera: Camera, tonight: Night) ->
 }
 
 fn quota_at(direction: Vector, band: Band, camera: Camera, tonight: Night) -> Box<Quota>? {
+  claim result?.limit == band.goal.max_per_night
+  claim if result is some(found) {
+    is_filled_by(found.value, band.frames, direction, camera, tonight)
+  }
+
   var used = Quota.new(try band.goal.max_per_night)
-  for frame in band.frames {
+  for at, frame in band.frames {
+    invariant is_filled_by(used, band.frames[..at], direction, camera, tonight)
+
     if frame.night == tonight and frame.saw(direction, camera) { used.add(frame.weight) }
   }
 
@@ -90,12 +117,28 @@ pub proof fn a_pick_counts_as_if_it_were_logged(
   require left == if picked.saw(direction, camera) { need.after(picked.weight) } else { need }
   claim left.is_left_by(frames + [picked], goal, direction, camera, picked.night)
   claim left.is_met() == goal.is_met_by(frames + [picked], direction, camera)
+
+  if picked.saw(direction, camera) {
+    lost = picked.weight - need.credit(picked.weight)
+    if need.quota is some(used) {
+      prove lost == 0 or used.count_from(lost) == used.limit
+      prove lost == picked.weight or used.count_from(lost + 1) < used.limit
+    }
+
+    stacking.a_frame_adds_what_it_does_not_displace(
+      frames, picked, lost, goal.max_per_night, direction, camera,
+    )
+  }
 }
 
 // This is why a candidate's footprint can leave out the cells that it doesn't help at first.
 pub proof fn a_need_beyond_help_stays_so(need: Need, weight: Weight, other: Weight) {
   require not need.is_helped_by(weight)
   claim not need.after(other).is_helped_by(weight) and need.after(weight).is_met() == need.is_met()
+
+  // Nor does taking it spoil the cell for another.
+  claim need.after(weight).is_helped_by(other) == need.is_helped_by(other)
+    and need.after(weight).after(other).is_met() == need.after(other).is_met()
 }
 
 // How many cells an exposure would finish, meet and help.
