@@ -70,9 +70,7 @@ fn quota_at(direction: Vector, band: Band, camera: Camera, tonight: Night) -> Bo
   }
 
   var used = Quota.new(try band.goal.max_per_night)
-  for at, frame in band.frames {
-    invariant is_filled_by(used, band.frames[..at], direction, camera, tonight)
-
+  for frame in band.frames {
     if frame.night == tonight and frame.saw(direction, camera) { used.add(frame.weight) }
   }
 
@@ -120,11 +118,6 @@ pub proof fn a_pick_counts_as_if_it_were_logged(
 
   if picked.saw(direction, camera) {
     lost = picked.weight - need.credit(picked.weight)
-    if need.quota is some(used) {
-      prove lost == 0 or used.count_from(lost) == used.limit
-      prove lost == picked.weight or used.count_from(lost + 1) < used.limit
-    }
-
     stacking.a_frame_adds_what_it_does_not_displace(
       frames, picked, lost, goal.max_per_night, direction, camera,
     )

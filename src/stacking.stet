@@ -157,9 +157,6 @@ pub fn Band.stack_at(self, direction: Vector, camera: Camera) -> Stack {
     }
 
     proof next_in_order(@frames, at, @goal.max_per_night, direction, camera)
-    prove if latest_night != frame.night {
-      count_seen(1, frame.night, @frames[..at], direction, camera) == 0
-    }
 
     if not frame.saw(direction, camera) { continue }
     if latest_night != frame.night {

@@ -41,9 +41,6 @@ pub proof fn the_deepest_are_stacked(
     others = frames[..frames.size - 1]
     the_deepest_are_stacked(least, night, others, limit, direction, camera)
     the_deepest_are_stacked(0, night, others, limit, direction, camera)
-    prove count_seen(least, night, frames, direction, camera)
-      == count_seen(least, night, others, direction, camera)
-        + Int(last.night == night and last.weight >= least and last.saw(direction, camera))
     stacking_one_caps_the_count(
       least,
       night,
@@ -68,16 +65,11 @@ proof fn stacking_one_caps_the_count(
   )
 
   all = kept + [added]
-  prove all.count(frame => frame.night == added.night) == count_from(0, added.night, kept) + 1
-  prove count_from(least, night, kept) <= count_from(0, night, kept)
   if find_shallowest(all, added.night) is some(at) {
     prove count_from(least, night, all.without(at))
       == count_from(least, night, all) - Int(added.night == night and all[at].weight >= least)
     prove count_from(least, night, all.without(at)) <= count_from(0, night, all.without(at))
     prove count_from(0, night, all.without(at)) == count_from(0, night, kept)
-    if added.night == night and all[at].weight >= least {
-      prove count_from(least, night, all) == count_from(0, night, all)
-    }
   }
 }
 
@@ -128,6 +120,7 @@ pub proof fn no_night_exceeds_the_limit(
 ) {
   claim stacked(frames, limit, direction, camera).count(frame => frame.night == night) <= limit
 
+  // Every weight is above 0, so this counts all of the night's frames.
   the_deepest_are_stacked(0, night, frames, limit, direction, camera)
 }
 
@@ -223,11 +216,6 @@ pub proof fn a_frame_adds_what_it_does_not_displace(
     == total_weight(frames, limit, direction, camera) + added.weight - lost
 
   kept = stacked(frames, limit, direction, camera)
-  prove identical((frames + [added])[..frames.size], frames)
-  prove identical(
-    stacked(frames + [added], limit, direction, camera),
-    stacked_with(kept, added, limit),
-  )
   the_deepest_are_stacked(0, added.night, frames, limit, direction, camera)
   the_deepest_are_stacked(lost, added.night, frames, limit, direction, camera)
   the_deepest_are_stacked(lost + 1, added.night, frames, limit, direction, camera)
@@ -250,18 +238,9 @@ proof fn stacking_one_loses(kept: [Frame], added: Frame, lost: Int, limit: Limit
   all = kept + [added]
   night = added.night
   prove all.count(frame => frame.night == night) == count_from(0, night, kept) + 1
-  prove count_from(1, night, kept) == count_from(0, night, kept)
-  prove count_from(lost, night, kept) <= count_from(0, night, kept)
   if limit is some(most)
       and count_from(0, night, kept) == most
       and find_shallowest(all, night) is some(at) {
-    prove all[at].weight <= added.weight
-    prove count_from(lost, night, all.without(at)) <= count_from(0, night, all.without(at))
-    prove all[at].weight >= lost
-    prove if all[at].weight > lost {
-      count_from(lost + 1, night, all) == count_from(0, night, all)
-    }
-
     prove all[at].weight == lost
   }
 }
@@ -276,10 +255,7 @@ proof fn next_in_order(frames: [Frame], at: Int, limit: Limit?, direction: Vecto
     == total_weight(frames[..at], limit, direction, camera)
       + if next.saw(direction, camera) and not is_full { next.weight } else { 0 }
 
-  prove identical(frames[..at + 1], frames[..at] + [next])
   if next.saw(direction, camera) {
-    prove count_seen(next.weight, next.night, frames[..at], direction, camera)
-      == count_seen(1, next.night, frames[..at], direction, camera)
     lost = if is_full { next.weight } else { 0 }
     a_frame_adds_what_it_does_not_displace(frames[..at], next, lost, limit, direction, camera)
   }
