@@ -114,14 +114,16 @@ Two million exposures of a 196-sensor camera, over half the sky at nside 1024, t
 half on four cores, and 1.5 GB. Doubling nside takes about four times as long.
 
 With 100,000 exposures over 5,000 deg² at nside 1024, in four filters and with a camera 2 degrees
-wide, 300 picks from 20,000 candidates took 5 seconds and at most 0.6 GB, or 10 seconds when all the
+wide, 300 picks from 20,000 candidates took 5 seconds and at most 0.7 GB, or 10 seconds when all the
 candidates overlapped. Planning holds every cell that a candidate could help, so doubling nside takes
-about four times the memory too.
+about four times the memory too. With `max_per_night` in every filter, planning took up to twice as
+long, and 0.9 GB. `slow/planning.sh` tries these sizes.
 
 ## What's proved, and what's only tested
 [src/census.stet](src/census.stet) says what the figures mean, by trying every exposure on every
 cell. There a cell is finished when, in each of the plan's filters, the exposures that saw it reach
-both the depth and the number of separate nights that the plan asks for.
+both the depth and the number of separate nights that the plan asks for. Under a `max_per_night`,
+only each night's deepest give depth.
 
 **Proved, supposing one fact of geometry.** Whenever there's a report, these figures are the census's:
 - the promised cells and the finished ones, in the whole survey and in each region
@@ -138,6 +140,9 @@ edges, on every size of grid.
 - Neither a new exposure nor another accepted copy takes depth or a night from any point on the sky.
   Reordering the exposures changes none of the census's counts.
 - Adding a mask to the camera never gives any point on the sky more depth or nights.
+- No point on the sky gets depth from more than `max_per_night` exposures of one night in a filter.
+  It gets it from the deepest that saw it, as many as the limit allows, or from all without a limit.
+- Raising or removing a limit never makes any point shallower.
 - An exposure's depth is that of one accepted copy which no rejection withdrew. Repeating or
   reordering its copies doesn't change it, and a copy can't move the exposure.
 - A point on the focal plane is recorded exactly when it's on a sensor, and no dead rectangle or
@@ -161,8 +166,9 @@ tested:
   other counts of exposures and copies, and ties in the ranking
 
 Besides their own tests, random surveys at both poles and across right ascension 0 are compared with
-a separate slow model. They vary the longitude, filters, cuts, seasons, dying sensors and masks, and
-are also shuffled, reprocessed, and given extra exposures, extra masks and headers in any case.
+a separate slow model. They vary the longitude, filters, cuts, nightly limits, seasons, dying sensors
+and masks, and are also shuffled, reprocessed, and given extra exposures, extra masks, higher limits
+and headers in any case.
 
 **Proved of the picks,** given the cells that each candidate was found to reach, and what they lack:
 - Every pick helps some cell, and no candidate left at that point ranks above it. Its figures are
@@ -170,7 +176,7 @@ are also shuffled, reprocessed, and given extra exposures, extra masks and heade
 - No candidate is picked twice, and there's another pick to be had while any that's left helps a cell.
 - Which id ranks first doesn't depend on the candidates' order.
 - A pick leaves a cell lacking just the depth and nights that it would if the same exposure were
-  stacked with the logged ones.
+  stacked with the logged ones, under the filter's `max_per_night` if it has one.
 
 Finding those cells and the exposures that saw them is only tested. So are reading candidates and
 setting them aside, stopping at N, and adding up and printing the forecast. So, from the files to the
