@@ -20,18 +20,26 @@ pub data Goal { weight: Weight, nights: Int, max_per_night: Limit? = none }
 // One required filter: its goal, and its frames.
 pub type Band { pub readonly goal: Goal, pub readonly frames: List<Frame> }
   claim every later in 0..@frames.size {
-    every earlier in 0..later { @frames[earlier].may_precede(@frames[later]) }
+    every earlier in 0..later {
+      @frames[earlier].may_precede(@frames[later], @goal.max_per_night)
+    }
   }
 
-// Frames are in order of night, with each night's deepest first.
-spec fn Frame.may_precede(self, other: Frame) -> Bool {
-  @night < other.night or (@night == other.night and @weight >= other.weight)
+// Frames are in order of night. Under a limit, each night's deepest come first.
+spec fn Frame.may_precede(self, other: Frame, limit: Limit?) -> Bool {
+  @night < other.night or (@night == other.night and (limit is none or @weight >= other.weight))
 }
 
 pub fn Band.new(goal: Goal, take frames: List<Frame>) -> Band {
   claim result.goal == goal and is_permutation(result.frames, old frames)
 
-  frames.sort_by(frame => (frame.night, -frame.weight))
+  // Sorting by depth breaks up runs on one field, which can make a report 10% slower.
+  if goal.max_per_night is none {
+    frames.sort_by(frame => frame.night)
+  } else {
+    frames.sort_by(frame => (frame.night, -frame.weight))
+  }
+
   Band { goal, frames }
 }
 
@@ -165,7 +173,7 @@ pub fn Band.stack_at(self, direction: Vector, camera: Camera) -> Stack {
       seen_that_night = 0
     }
 
-    // A night's deepest frames come first, so the rest are the surplus.
+    // Under a limit a night's deepest frames come first, so the rest are the surplus.
     seen_that_night += 1
     if @goal.max_per_night is some(most) and seen_that_night > most { continue }
 

@@ -247,7 +247,8 @@ proof fn stacking_one_loses(kept: [Frame], added: Frame, lost: Int, limit: Limit
 
 // In a band's order no frame displaces another, so each adds all of its weight or none.
 proof fn next_in_order(frames: [Frame], at: Int, limit: Limit?, direction: Vector, camera: Camera) {
-  require 0 <= at < frames.size, every earlier in frames[..at] { earlier.may_precede(frames[at]) }
+  require 0 <= at < frames.size,
+    every earlier in frames[..at] { earlier.may_precede(frames[at], limit) }
 
   spec next = frames[at]
   spec is_full = is_full_from(1, next.night, frames[..at], limit, direction, camera)
