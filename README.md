@@ -120,10 +120,10 @@ about four times the memory too. With `max_per_night` in every filter, planning 
 long, and 0.9 GB. `slow/planning.sh` tries these sizes.
 
 ## What's proved, and what's only tested
-[src/census.stet](src/census.stet) says what the figures mean, by trying every exposure on every
-cell. There a cell is finished when, in each of the plan's filters, the exposures that saw it reach
-both the depth and the number of separate nights that the plan asks for. Under a `max_per_night`,
-only each night's deepest give depth.
+The proofs compare the report with a *census*, in [src/census.stet](src/census.stet), which tries
+every exposure on every cell. There a cell is finished when, in each required filter, the exposures
+that saw it reach both the depth and the number of separate nights that the survey asks for. Under a
+`max_per_night`, only each night's deepest give depth.
 
 **Proved, supposing one fact of geometry.** Whenever there's a report, these figures are the census's:
 - the promised cells and the finished ones, in the whole survey and in each region
@@ -134,36 +134,37 @@ The fact is that when the program skips an exposure or a shape for a whole tile 
 away, it really reaches none of that tile's cells. That's only tested, at tiles' corners and fields'
 edges, on every size of grid.
 
-**Proved, for all inputs:**
+**Proved, for all inputs.** The rules about points on the sky are proved of the census, so they hold
+for the report if that same fact does.
 - The census has each cell of the grid once, and each exposure once, however many copies it has.
 - No two exposures share a filter and an instant.
 - Neither a new exposure nor another accepted copy takes depth or a night from any point on the sky.
   Reordering the exposures changes none of the census's counts.
 - Adding a mask to the camera never gives any point on the sky more depth or nights.
 - No point on the sky gets depth from more than `max_per_night` exposures of one night in a filter.
-  It gets it from the deepest that saw it, as many as the limit allows, or from all without a limit.
+  The deepest that saw it count, up to the limit. With no limit, they all count.
 - Raising or removing a limit never makes any point shallower.
 - An exposure's depth is that of one accepted copy which no rejection withdrew. Repeating or
   reordering its copies doesn't change it, and a copy can't move the exposure.
 - A point on the focal plane is recorded exactly when it's on a sensor, and no dead rectangle or
   mask blocks it that night. A point that no exposure saw is never finished.
 - A dated `dead` rectangle on a live sensor never fills a gap, since a camera file in which it would
-  is refused.
-- The exposures that are stacked and those that are set aside add up to the number of different ids.
+  is refused. One that overlaps no live sensor can fill a gap, since it may be taken for a sensor.
+- The exposures that are kept and those that are set aside add up to the number of different ids.
+  The counts that the report shows for them are only tested.
 - Each season's running total is the sum of the seasons so far, and the last is the finished area.
   The ranking has every region, in order of the area left.
 
-**Where the proofs stop.** They start from the plan, the camera and the rows as they were read, and
-end at the figures, before they're printed. They don't say that good input is accepted. The census
-also shares some of the program's code, so a mistake there would be in both. That leaves these only
-tested:
+**Where the proofs stop.** They start from the survey, the camera and the rows as they were read, and
+end at counts of cells. They don't say that good input is accepted. The census also shares some of
+the program's code, so a mistake there would be in both. That leaves these only tested:
 - reading the files and matching their columns' names, which other input is refused (such as a log
-  that needs a seeing column), and printing the report
+  that needs a seeing column), turning cells into square degrees, and printing the report
 - the shared code: where a cell's center is, which regions hold it, the projection, the edges of
   sensors and masks and the nights on which they block light, the cuts, the formula for depth, and
   which night a time falls in
-- why and by how much a region falls short in a filter, the depth and nights shown as required, the
-  other counts of exposures and copies, and ties in the ranking
+- why and by how much a region falls short in a filter, the depth and nights shown as required, all
+  of the report's counts of exposures and copies, and ties in the ranking
 
 Besides their own tests, random surveys at both poles and across right ascension 0 are compared with
 a separate slow model. They vary the longitude, filters, cuts, nightly limits, seasons, dying sensors
@@ -173,16 +174,16 @@ and headers in any case.
 **Proved of the picks,** given the cells that each candidate was found to reach, and what they lack:
 - Every pick helps some cell, and no candidate left at that point ranks above it. Its figures are
   right for the picks before it, and it finishes exactly as many cells as it says.
-- No candidate is picked twice, and there's another pick to be had while any that's left helps a cell.
+- No candidate is picked twice, and the picks run out only when no candidate that's left helps a cell.
 - Which id ranks first doesn't depend on the candidates' order.
 - A pick leaves a cell lacking just the depth and nights that it would if the same exposure were
   stacked with the logged ones, under the filter's `max_per_night` if it has one.
 
 Finding those cells and the exposures that saw them is only tested. So are reading candidates and
-setting them aside, stopping at N, and adding up and printing the forecast. So, from the files to the
-output, it's tested and not proved that the forecast comes true and that the rows' order doesn't
-matter. Both are tried on random surveys and at full size, and the random surveys' picks are compared
-with the slow model's.
+setting them aside, stopping at `--picks`, listing the picks and adding up the forecast. That leaves
+two rules only tested for the command as a whole: the forecast comes true, and the candidates' order
+doesn't change the output. Both are tried on random surveys and at full size, and the random surveys'
+picks are compared with the slow model's.
 
 **Checked as it runs:** that a tile lies on the grid and splits evenly into cells, that no cell is
 finished before the first season, and that no candidate lists a cell twice. Only a bug could break
