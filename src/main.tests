@@ -656,3 +656,62 @@ test "a limit of 0 is refused" with scenarios {
       == refused(`survey.json: "filters[0].max_per_night": must be at least 1`)
   })
 }
+
+const g_alone = `{"name": "g", "depth": 24.3, "nights": 1}`
+
+// A circle of 241 cells, and a sensor that covers it.
+fn small_circle_in(filters: Str) -> Text {
+  survey_of(filters, [(10.0, 0.0, 0.5)]).replace("10 0", "F").replace("256", "1024")
+}
+
+const small_sensor = camera_header + "0,0,2,2,live,\n"
+const unversioned_header = "id,time,ra,dec,rotation,filter,status,depth,seeing\n"
+
+test "a rejection with no version is refused if the exposure was reprocessed" with scenarios {
+  accepted = log_header + "e77,2,2026-03-01T23:00:00Z,10,0,0,g,accepted,25,1\n"
+  rejected = unversioned_header + "e77,2026-03-01T23:00:00Z,10,0,0,g,rejected,,\n"
+  logs = each([accepted, rejected], [rejected, accepted])
+  with_example(() => {
+    expect run_on(small_circle_in(g_alone), small_sensor, logs) == refused(
+      "a log with no version column rejects exposure e77, which has an accepted version above 1, "
+        + "so the rejection needs a version"
+    )
+  })
+}
+
+test "otherwise, a log with no version column has version 1" with scenarios {
+  first = unversioned_header + """
+    e1,2026-03-01T23:00:00Z,10,0,0,g,rejected,,
+    e2,2026-03-01T23:05:00Z,10,0,0,g,accepted,25,1
+    e3,2026-03-01T23:10:00Z,10,0,0,g,rejected,,
+    """
+  second = log_header + """
+    e1,1,2026-03-01T23:00:00Z,10,0,0,g,accepted,25,1
+    e2,1,2026-03-01T23:05:00Z,10,0,0,g,rejected,,
+    e2,2,2026-03-01T23:05:00Z,10,0,0,g,accepted,24,1
+    e3,2,2026-03-01T23:10:00Z,10,0,0,g,rejected,,
+    """
+  stdout = """
+    S
+    Finished:  0.000 deg² of 0.790 deg² (0.0%)
+    Cells:     0 of 241, at HEALPix nside 1024
+    Exposures: 1 counted, 2 rejected or below the cuts
+    Copies:    4 extra, not counted again
+
+    Filter   Depth  Nights  Meets both  Share
+    g       24.300       1  0.000 deg²   0.0%
+
+    Season  Exposures  Newly finished    Finished  Share
+    A               1      0.000 deg²  0.000 deg²   0.0%
+
+    Unfinished regions, with the most area left first
+    1. F: 0.790 deg² left of 0.790 deg² (0.0% finished)
+       g falls short on 0.790 deg²
+         0.790 deg² is too shallow, by 0.300 mag on average and 0.300 at worst
+
+    """
+  with_example(() => {
+    expect run_on(small_circle_in(g_alone), small_sensor, [first, second])
+      == CommandResult { stdout }
+  })
+}
