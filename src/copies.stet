@@ -6,8 +6,12 @@ pub type Seeing = F64 where 0.0 < it and it.is_finite(), "must be above 0 arcsec
 
 pub data Quality { depth: Millimag, seeing: Seeing? }
 
-// One copy of an exposure: what a version of the pipeline made of it.
-pub type Processing = accepted(version: Int, quality: Quality) | rejected(version: Int)
+// The version of a row whose log has no such column.
+pub const default_version = 1
+
+// One copy of an exposure: what a version of the pipeline made of it. A rejection's version is none
+// if its log didn't give one.
+pub type Processing = accepted(version: Int, quality: Quality) | rejected(version: Int?)
 
 // How good a copy has to be for the survey to use it.
 pub data Cuts { max_seeing: Seeing? = none, min_depth: Millimag? = none }
@@ -21,7 +25,9 @@ fn Cuts.pass(self, quality: Quality) -> Bool {
 
 // A rejection withdraws the copies of its own version and of earlier ones.
 spec fn is_withdrawn(version: Int, copies: [Processing]) -> Bool {
-  copies.any(other => other is :rejected(rejected_in) and rejected_in >= version)
+  copies.any(
+    other => other is :rejected(rejected_in) and (rejected_in else default_version) >= version
+  )
 }
 
 // The depth that this copy offers, or none if it can't be used.
@@ -41,7 +47,7 @@ pub fn counted_depth(copies: [Processing], cuts: Cuts) -> Millimag? {
   claim if result is some(counted) {
     any one in copies {
       one is :accepted(version, quality) and quality.depth == counted and every other in copies {
-        if other is :rejected(rejected_in) { rejected_in < version }
+        if other is :rejected(rejected_in) { (rejected_in else default_version) < version }
       }
     }
   }
@@ -55,7 +61,9 @@ fn latest_rejection(copies: [Processing]) -> Int? {
     (result is some(latest) and latest >= version) == is_withdrawn(version, copies)
   }
 
-  copies.filter_map(one => if one is :rejected(version) { version } else { none }).max()
+  copies
+    .filter_map(one => if one is :rejected(version) { version else default_version } else { none })
+    .max()
 }
 
 fn Processing.depth_after(self, rejected_in: Int?, cuts: Cuts) -> Millimag? {

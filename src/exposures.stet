@@ -77,7 +77,7 @@ pub fn Exposures.add_log(edit self, text: Str, filters: [Filter]) {
   needing_seeing = names_needing_seeing(filters)
   input.each_row<Row>(text, ["version", "seeing"], (row, missing) => {
     row.check_columns(missing, needing_seeing)
-    @add(row.id, row.observation(), row.processing())
+    @add(row.id, row.observation(), row.processing(missing))
   })
 }
 
@@ -93,7 +93,7 @@ pub fn parse_candidates(text: Str, filters: [Filter], moment: Moment) -> Map<Tex
       fail Invalid { message: "two candidates have the id {row.id}" }
     }
 
-    by_id[row.id] = Exposure { observation: row.observation(), copies: [row.processing()] }
+    by_id[row.id] = Exposure { observation: row.observation(), copies: [row.processing(missing)] }
   })
 
   by_id
@@ -109,7 +109,7 @@ type Status = accepted | rejected
 
 data Row {
   id: Label,
-  version: Int = 1,
+  version: Int = copies.default_version,
   time: time.Timestamp,
   ra: sky.RightAscension,
   dec: sky.Declination,
@@ -138,9 +138,11 @@ fn Row.observation(self) -> Observation {
   }
 }
 
-fn Row.processing(self) -> Processing {
+fn Row.processing(self, missing: [Str]) -> Processing {
   // Failed processing often leaves nonsense for the depth and the seeing, which nothing will use.
-  if @status is :rejected { return :rejected(@version) }
+  if @status is :rejected {
+    return :rejected(if missing.has("version") { none } else { @version })
+  }
 
   magnitude = @depth else fail Invalid { message: "an accepted exposure needs a depth" }
   checked = Magnitude.of(magnitude)

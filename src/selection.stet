@@ -97,6 +97,15 @@ pub fn select(exposures: Exposures, plan: Plan) -> Selection {
     are_bands_for(result.bands, exposures.by_id.values(), plan)
   }
 
+  // A rejection with no version never leaves a copy of its exposure counted.
+  claim if succeeds {
+    every _, exposure in exposures.by_id {
+      if exposure.copies.has(:rejected(none)) {
+        every filter in plan.filters { frame_for(filter, exposure, plan.longitude) is none }
+      }
+    }
+  }
+
   // Each id gives one frame or is set aside, however many copies it has.
   claim if succeeds {
     result.bands.sum(band => band.frames.size)

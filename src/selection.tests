@@ -1,3 +1,4 @@
+import random
 import ./helpers { refusal }
 
 const survey = `
@@ -8,15 +9,16 @@ const survey = `
    "regions": [{"name": "Spot", "shapes": [{"type": "circle", "ra": 0, "dec": 0, "radius": 5}]}]}
   `
 
-fn select_rows(rows: Str) -> Selection {
+const header = "id,version,time,ra,dec,rotation,filter,status,depth,seeing\n"
+
+fn select_logs(logs: [Text]) -> Selection {
   promised = plan.parse(survey)
   var logged = Exposures.new()
-  logged.add_log(
-    "id,version,time,ra,dec,rotation,filter,status,depth,seeing\n{rows}",
-    promised.filters,
-  )
+  for log in logs { logged.add_log(log, promised.filters) }
   select(logged, promised)
 }
+
+fn select_rows(rows: Str) -> Selection { select_logs([header + rows]) }
 
 test "each exposure is counted once, or set aside with a reason" {
   selected = select_rows("""
@@ -42,4 +44,45 @@ test "each exposure is counted once, or set aside with a reason" {
 test "an exposure that counts has to fall in a season" {
   expect refusal(() => select_rows("a,1,2026-01-01T05:00:00Z,0,0,0,g,accepted,23,1"))
     == "exposure a was taken before the first season"
+}
+
+// A copy of one of three exposures, of which the last is in an unrequired filter.
+data Drawn { id: Int, version: Int?, is_accepted: Bool, seeing: Int }
+
+fn random_copy(edit rng: random.Rng) -> Drawn {
+  Drawn {
+    id: rng.below(3),
+    version: if rng.below(3) == 0 { none } else { rng.below(5) - 1 },
+    is_accepted: rng.below(2) == 0,
+    seeing: 1 + rng.below(2),
+  }
+}
+
+// A log with just this row.
+fn Drawn.log(self) -> Text {
+  status = if @is_accepted { "accepted" } else { "rejected" }
+  rest = "2026-07-01T05:00:00Z,0,0,0,{["g", "r", "z"][@id]},{status},23,{@seeing}"
+  version = @version else return header.replace("version,", "") + "e{@id},{rest}"
+  header + "e{@id},{version},{rest}"
+}
+
+test "a rejection with no version leaves no copy counted, and is refused only if in doubt" (
+  seed: u32,
+) {
+  var rng = random.new(seed)
+  for _ in 0..20 {
+    rows = List.filled_by(1 + rng.below(10), _ => random_copy(edit rng))
+    rejected = rows.filter(row => row.version is none and not row.is_accepted).map(row => row.id)
+    in_doubt =
+      rows.filter(row => rejected.has(row.id) and row.is_accepted and (row.version else 1) > 1)
+    selected = select_logs(rows.map(row => row.log())) catch e {
+      expect in_doubt.any(row => e.message.contains("rejects exposure e{row.id},"))
+      continue
+    }
+
+    for id, band in selected.bands { expect not rejected.has(id) or band.frames.is_empty() }
+    expect in_doubt.is_empty()
+    expect selected
+      == select_logs(rows.map(row => Drawn { ..row, version: row.version else 1 }.log()))
+  }
 }
