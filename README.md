@@ -64,6 +64,9 @@ night, log what you've taken and remove it from the candidates, or it may be pic
 - Rows with the same id are copies of one exposure. Its deepest usable copy counts, so that adding
   an accepted copy never reduces depth. A rejected copy withdraws its own version and earlier ones.
   To correct a depth downward, mark the old version rejected.
+- If a log with no `version` column rejects an id, and any log has an accepted copy of it with a
+  version above 1, the logs are refused, since they don't say which version was meant. That holds
+  whatever the filter, the cuts, the other copies or the logs' order.
 - Copies that differ in time, filter, pointing or rotation are refused. So log the telescope's own
   pointing, and not one that each processing works out anew.
 - One camera can't take two exposures in one filter at once, so rows with different ids, the same
@@ -146,6 +149,7 @@ for the report if that same fact does.
 - Raising or removing a limit never makes any point shallower.
 - An exposure's depth is that of one accepted copy which no rejection withdrew. Repeating or
   reordering its copies doesn't change it, and a copy can't move the exposure.
+- A rejection with no version never leaves an accepted copy of its exposure counted.
 - A point on the focal plane is recorded exactly when it's on a sensor, and no dead rectangle or
   mask blocks it that night. A point that no exposure saw is never finished.
 - A dated `dead` rectangle on a live sensor never fills a gap, since a camera file in which it would

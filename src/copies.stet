@@ -72,6 +72,16 @@ fn Processing.depth_after(self, rejected_in: Int?, cuts: Cuts) -> Millimag? {
   if cuts.pass(quality) { quality.depth } else { none }
 }
 
+// Whether a rejection with no version may have been meant for a copy that it doesn't withdraw.
+pub fn has_ambiguous_rejection(copies: [Processing]) -> Bool {
+  claim if copies.has(:rejected(none)) and not result {
+    every cuts: Cuts { counted_depth(copies, cuts) is none }
+  }
+
+  copies.has(:rejected(none))
+    and copies.any(one => one is :accepted(version, _) and version > default_version)
+}
+
 pub proof fn an_accepted_copy_never_reduces_depth(
   before: [Processing],
   added: Processing,

@@ -126,6 +126,17 @@ pub fn select(exposures: Exposures, plan: Plan) -> Selection {
       }
     }
 
+    invariant every done, checked in exposures.by_id {
+      _rest.has(done) or not copies.has_ambiguous_rejection(checked.copies)
+    }
+
+    if copies.has_ambiguous_rejection(exposure.copies) {
+      fail Invalid {
+        message: "a log with no version column rejects exposure {id}, which has an accepted "
+          + "version above 1, so the rejection needs a version",
+      }
+    }
+
     counts.extra_copies += exposure.copies.size - 1
     match judge(exposure, plan) {
       :other_filter => counts.in_other_filters.increment(exposure.observation.filter)
