@@ -715,3 +715,53 @@ test "otherwise, a log with no version column has version 1" with scenarios {
       == CommandResult { stdout }
   })
 }
+
+test "a row that's commented out is refused, and not counted" with scenarios {
+  log = log_header + """
+    1,1,2026-03-01T23:00:00Z,10,0,0,g,accepted,23,1
+    #2,1,2026-03-01T23:05:00Z,10,0,0,g,accepted,25,1
+    """
+  with_example(() => {
+    expect run_on(small_circle_in(g_alone), small_sensor, [log])
+      == refused("log1.csv: comments aren't supported, on line 3")
+  })
+}
+
+test "a sensor or a candidate that's commented out is refused too" with scenarios {
+  with_example(() => {
+    write_file("candidates.csv", candidates_header + " \t#a,10,0,0,g,24,1\n")
+    expect run_command("{inputs} {planning} --picks 1 log.csv")
+      == refused("candidates.csv: comments aren't supported, on line 2")
+    expect run_on(circle, "name,{camera_header}#a,0,0,6,6,live,\n", [log_header])
+      == refused("camera.csv: comments aren't supported, on line 2")
+  })
+}
+
+test "a # is still allowed in a header, in quotes and later in a row" with scenarios {
+  layout = "#,x,y,width,height,status\n\"#1\",0,0,2,2,live\n"
+  log = """
+    id,version,time,ra,dec,rotation,filter,status,depth,seeing,note
+    "#1",1,2026-03-01T23:00:00Z,10,0,0,g,accepted,24,1,"thin cloud
+    # then clear"
+    e#2,1,2026-03-01T23:05:00Z,10,0,0,g,accepted,24,1,#2 of 2
+    """
+  stdout = """
+    S
+    Finished:  0.790 deg² of 0.790 deg² (100.0%)
+    Cells:     241 of 241, at HEALPix nside 1024
+    Exposures: 2 counted, 0 rejected or below the cuts
+    Copies:    0 extra, not counted again
+
+    Filter   Depth  Nights  Meets both   Share
+    g       24.300       1  0.790 deg²  100.0%
+
+    Season  Exposures  Newly finished    Finished   Share
+    A               2      0.790 deg²  0.790 deg²  100.0%
+
+    Every region is finished.
+
+    """
+  with_example(() => {
+    expect run_on(small_circle_in(g_alone), layout, [log]) == CommandResult { stdout }
+  })
+}
