@@ -80,6 +80,10 @@ night, log what you've taken and remove it from the candidates, or it may be pic
 Columns' names are matched without regard to the case of A to Z, but values are exact. A header with
 two names for one of these columns, such as `depth` and `DEPTH`, is refused.
 
+Comments aren't supported, so a CSV row whose line begins with `#`, after any spaces or tabs, is
+refused. If a row's first value really begins with `#`, quote it, as in `"#1"`. A `#` later in a row,
+on a later line of a quoted value or in the header is read like any other character.
+
 | Survey (JSON) | |
 |-|-|
 | `name`, `nside` | The report's title, and the grid's resolution, which is a power of two |
