@@ -765,3 +765,42 @@ test "a # is still allowed in a header, in quotes and later in a row" with scena
     expect run_on(small_circle_in(g_alone), layout, [log]) == CommandResult { stdout }
   })
 }
+
+test "a night's only place goes to the deepest candidate, and no pick is wasted" with scenarios {
+  survey = small_circle_in(g_alone.replace("}", `, "max_per_night": 1}`))
+  candidates = candidates_header + "a,10,0,0,g,23,1\nb,10,0,0,g,23.5,1\nc,10,0,0,g,24,1\n"
+  with_example(() => {
+    expect forecast_for(survey, candidates, layout: small_sensor, picks: 3) == """
+
+      Picks for the night of 2026-03-01: 1 of 3 offered, 0 set aside
+      1. c in g: finishes 0.000 deg², meets 0.000 deg², helps 0.790 deg²
+      Forecast:  0.000 deg² of 0.790 deg² (0.0%)
+
+      """
+  })
+}
+
+test "depth breaks only a tie, to 0.001, in any filter and with no limit" with scenarios {
+  survey = small_circle_in(
+    `{"name": "g", "depth": 26, "nights": 1}, {"name": "r", "depth": 26, "nights": 1}`
+  )
+  candidates = candidates_header + """
+    a,10,0,0,g,23,1
+    c,10,0,0,g,23.5004,1
+    b,10,0,0,g,23.5,1
+    d,10,0,0,r,24,1
+    e,11,0,0,g,25,1
+    """
+  with_example(() => {
+    expect forecast_for(survey, candidates, layout: small_sensor, picks: 4) == """
+
+      Picks for the night of 2026-03-01: 4 of 5 offered, 0 set aside
+      1. d in r: finishes 0.000 deg², meets 0.000 deg², helps 0.790 deg²
+      2. b in g: finishes 0.000 deg², meets 0.000 deg², helps 0.790 deg²
+      3. c in g: finishes 0.000 deg², meets 0.000 deg², helps 0.790 deg²
+      4. a in g: finishes 0.000 deg², meets 0.000 deg², helps 0.790 deg²
+      Forecast:  0.000 deg² of 0.790 deg² (0.0%)
+
+      """
+  })
+}
