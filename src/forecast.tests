@@ -81,6 +81,27 @@ test "the forecast comes true when the picks are logged" (seed: u16, site: Site)
   }
 }
 
+test "no candidate is picked while a deeper one of the same field is left" (seed: u16, site: Site) {
+  var rng = random.new(seed)
+  var scenario = random_scenario(edit rng, site)
+
+  // Each field is offered again, a little deeper or shallower, or a lot.
+  scenario.candidates += scenario.candidates.map(row => Row {
+    ..row,
+    id: row.id + scenario.candidates.size,
+    depth: row.depth + [-0.5, -0.001, 0.001, 0.5][rng.below(4)],
+  })
+
+  var left = Map.of(scenario.survey.usable(scenario.candidates), ((row, _)) => ("{row.id}", row))
+  for pick in scenario.run().picks {
+    picked = left.swap_remove(pick.id) else panic("only a usable candidate is picked, and once")
+    expect not left.any((_, row) => {
+      (row.filter, row.place, row.rotation) == (picked.filter, picked.place, picked.rotation)
+        and row.depth > picked.depth
+    })
+  }
+}
+
 test "the order of the candidates, or of the log, changes no pick" (seed: u16, site: Site) {
   var rng = random.new(seed)
   var scenario = random_scenario(edit rng, site)

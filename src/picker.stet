@@ -31,6 +31,11 @@ pub spec fn Offer.outranks(self, other: Offer, cells: [Cell]) -> Bool {
   @id < other.id
 }
 
+// Whether this is deeper than `other` in the same filter, and sees every cell that it does.
+pub spec fn Offer.supersedes(self, other: Offer) -> Bool {
+  @filter == other.filter and @weight > other.weight and every at in other.sees { @sees.has(at) }
+}
+
 // Whether `after` is what taking the offer makes of `before`.
 pub spec fn Offer.transforms(self, before: [Cell], after: [Cell]) -> Bool {
   before.size == after.size and every at, cell in after {
@@ -102,6 +107,11 @@ pub fn Picker.pick(edit self) -> Pick? {
     picked.offer.would_gain(picked.gain, old @cells)
       and picked.gain.helps > 0
       and every entry in old @left { not entry.offer.outranks(picked.offer, old @cells) }
+  }
+
+  // The night is never spent on an offer while a deeper one of the same cells is left.
+  claim if result is some(picked) {
+    every entry in old @left { not entry.offer.supersedes(picked.offer) }
   }
 
   // No offer is picked twice, or lost.
