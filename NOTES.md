@@ -25,6 +25,8 @@
 13. No cell gets depth from more than `max_per_night` exposures of one night in that filter.
 14. Raising or removing a `max_per_night` never makes any cell shallower.
 15. A rejection with no version never leaves an accepted copy of its exposure counted.
+16. No candidate is picked while a deeper usable one with the same filter, pointing and rotation is
+    left.
 
 ## Other rules that a user would notice
 - Depths are rounded to 0.001 magnitude as they're read, and pointings, rotations and sensors' edges

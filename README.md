@@ -44,7 +44,8 @@ Picks share a filter's `max_per_night` with that night's logged exposures. Once 
 a candidate gives it depth only by displacing a shallower exposure.
 
 The one that finishes most is picked next. Ties go to the one that meets most, then helps most, then
-has the first id in byte order. Picking stops early if no candidate that's left helps any cell. The
+is deepest, then has the first id in byte order. Depths are compared to 0.001, whatever their filters,
+and with or without a limit. Picking stops early if no candidate that's left helps any cell. The
 forecast is the whole survey's finished area after the last pick. With `--json`, all of this is under
 a last key, `forecast`.
 
@@ -182,6 +183,8 @@ and headers in any case.
 **Proved of the picks,** given the cells that each candidate was found to reach, and what they lack:
 - Every pick helps some cell, and no candidate left at that point ranks above it. Its figures are
   right for the picks before it, and it finishes exactly as many cells as it says.
+- No candidate is picked while one is left that weighs more in the same filter and reaches all of its
+  cells. That a deeper exposure always weighs more is tested, for every depth.
 - No candidate is picked twice, and the picks run out only when no candidate that's left helps a cell.
 - Which id ranks first doesn't depend on the candidates' order.
 - A pick leaves a cell lacking just the depth and nights that it would if the same exposure were
@@ -189,9 +192,10 @@ and headers in any case.
 
 Finding those cells and the exposures that saw them is only tested. So are reading candidates and
 setting them aside, stopping at `--picks`, listing the picks and adding up the forecast. That leaves
-two rules only tested for the command as a whole: the forecast comes true, and the candidates' order
-doesn't change the output. Both are tried on random surveys and at full size, and the random surveys'
-picks are compared with the slow model's.
+three rules only tested for the command as a whole: the forecast comes true, the candidates' order
+doesn't change the output, and no candidate is picked while a deeper usable one with the same filter,
+pointing and rotation is left. All are tried on random surveys, whose picks are also compared with
+the slow model's, and the first two at full size.
 
 **Checked as it runs:** that a tile lies on the grid and splits evenly into cells, that no cell is
 finished before the first season, and that no candidate lists a cell twice. Only a bug could break

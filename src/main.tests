@@ -334,7 +334,7 @@ test "one pick prepares the cells that the next finishes" with scenarios {
   })
 }
 
-test "picks go by finishing, meeting, helping and id, and stop at the number asked for"
+test "picks go by finishing, meeting, helping, depth and id, and stop at the number asked for"
     with scenarios {
   survey = survey_of(g_and_r, [(10.0, 0.0, 0.5), (30.0, 0.0, 1.0), (50.0, 0.0, 2.0)])
   logged = "1,1,2026-02-01T03:00:00Z,10,0,0,r,accepted,24,1"

@@ -214,7 +214,9 @@ pub fn Survey.pick(self, candidates: [Row], count: Int) -> List<Pick> {
     ranked = left
       .map(((row, filter)) => @weigh(row, filter, cells))
       .filter(pick => pick.helps > 0)
-      .sorted_by(pick => (-pick.finishes, -pick.meets, -pick.helps, -pick.row.depth, "{pick.row.id}"))
+      .sorted_by(
+        pick => (-pick.finishes, -pick.meets, -pick.helps, -pick.row.depth, "{pick.row.id}")
+      )
     best = ranked.first() else break
     picks.push(best)
     left.retain(((row, _)) => row.id != best.row.id)

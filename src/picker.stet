@@ -28,6 +28,7 @@ pub spec fn Offer.outranks(self, other: Offer, cells: [Cell]) -> Bool {
   if @finishes(cells) != other.finishes(cells) { return @finishes(cells) > other.finishes(cells) }
   if @meets(cells) != other.meets(cells) { return @meets(cells) > other.meets(cells) }
   if @helps(cells) != other.helps(cells) { return @helps(cells) > other.helps(cells) }
+  if @weight != other.weight { return @weight > other.weight }
   @id < other.id
 }
 
@@ -77,9 +78,10 @@ fn Entry.new(take offer: Offer, cells: [Cell]) -> Entry {
 }
 
 fn find_best(entries: [Entry]) -> Int? {
-  entries.find_min_by(
-    entry => (-entry.gain.finishes, -entry.gain.meets, -entry.gain.helps, entry.offer.id[..])
-  )
+  entries.find_min_by(entry => {
+    Entry { offer, gain, .. } = entry
+    (-gain.finishes, -gain.meets, -gain.helps, -offer.weight, offer.id[..])
+  })
 }
 
 pub type Picker { cells: List<Cell>, left: List<Entry> }
@@ -125,6 +127,10 @@ pub fn Picker.pick(edit self) -> Pick? {
 
   best = try find_best(@left)
   if @left[best].gain.helps == 0 { return none }
+
+  prove every entry in @left { not entry.offer.supersedes(@left[best].offer) } by {
+    a_superseded_offer_is_outranked(@left[best].offer, entry.offer, @cells)
+  }
 
   Entry { offer, blocks, gain } = @left.remove(best)
   spec before = @cells
