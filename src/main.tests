@@ -804,3 +804,22 @@ test "depth breaks only a tie, to 0.001, in any filter and with no limit" with s
       """
   })
 }
+
+test "an option that's given twice is a bad command line, even with the same value" with scenarios {
+  (name, again) = each(
+    ("--candidates", "--candidates more.csv"),
+    ("--candidates", "--candidates=candidates.csv"),
+    ("--survey", "--survey survey.json"),
+    ("--camera", "--camera camera.csv"),
+    ("--night", "--night 2026-03-02"),
+    ("--picks", "--picks 3"),
+    ("--json", "--json"),
+  )
+  with_example(() => {
+    write_file("candidates.csv", candidates_header + "a,10,0,0,g,25,1\n")
+    write_file("more.csv", candidates_header + "b,10,0,0,g,23,1\n")
+    found = run_command("{inputs} --json {planning} --picks 3 log.csv {again}")
+    expect (found.exit_code, found.stdout) == (2, "")
+    expect found.stderr.contains("{name} was given twice")
+  })
+}
