@@ -11,10 +11,11 @@ That prints [example/report.txt](example/report.txt), which begins:
     Example Survey
     Finished:  9.97 deg² of 17.36 deg² (57.4%)
 
-You can name several exposure logs. With `--json`, the same figures are printed as JSON, where each
-area is a count of cells and `cell_area` is one cell's in square degrees. The exit code is 0 for a
-report, 1 for bad input, 2 for a bad command line and 3 if the report couldn't be written, or
-141 if that was because a pipe closed.
+You can name several exposure logs, but giving any option twice is a bad command line, even with the
+same value. With `--json`, the same figures are printed as JSON, where each area is a count of cells
+and `cell_area` is one cell's in square degrees. The exit code is 0 for a report, 1 for bad input,
+2 for a bad command line and 3 if the report couldn't be written, or 141 if that was because a pipe
+closed.
 
 ## Choosing what to observe
 Give it the exposures that you could take on a night, the day on which that night starts, and how

@@ -36,6 +36,19 @@ Options is cli.Cli {
   night as "--night DATE", picks as "--picks N", logs as "EXPOSURES"
 }
 
+fn read_options() -> Options {
+  options = cli.read<Options>("skydepth", reject_repeats: true)
+
+  // That lets a flag be repeated. Whatever follows `--` is a log's name.
+  args = Env.args()
+  option_count = args.find_where(arg => arg == "--") else args.size
+  if args[..option_count].count(arg => arg == "--json") > 1 {
+    fail cli.invalid("skydepth", "--json was given twice")
+  }
+
+  options
+}
+
 // Passes a file's text to `parse`, and puts the file's name in any failure.
 fn load<T: Owned>(file: cli.File, parse: fn(Str) -> T fails Invalid) -> T {
   text = io.read_text(file.path()) catch e { fail Invalid { message: "{e.unquoted()}" } }
@@ -67,7 +80,7 @@ fn summarize_files(options: Options) -> Summary {
 }
 
 fn main() -> u8 {
-  options = cli.read<Options>("skydepth") catch e { return cli.report(e) }
+  options = read_options() catch e { return cli.report(e) }
   found = summarize_files(options) catch e {
     return io.report(1, "skydepth: {system.unquoted_line(e.message)}")
   }

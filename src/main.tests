@@ -823,3 +823,11 @@ test "an option that's given twice is a bad command line, even with the same val
     expect found.stderr.contains("{name} was given twice")
   })
 }
+
+test "a log that's named like an option doesn't repeat it" with scenarios {
+  with_example(() => {
+    write_file("--json", log_text)
+    found = run_command("{inputs} --json -- --json")
+    expect found.exit_code == 0 and found == run_command("{inputs} --json log.csv")
+  })
+}
