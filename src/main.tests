@@ -831,3 +831,33 @@ test "a log that's named like an option doesn't repeat it" with scenarios {
     expect found.exit_code == 0 and found == run_command("{inputs} --json log.csv")
   })
 }
+
+test "a dead strip may be far wider than the camera" with scenarios {
+  layout = small_sensor + "0,0.3,{each(2, 180)},0.1,dead,\n"
+  log = log_header + """
+    1,1,2026-03-01T23:00:00Z,10,0,0,g,accepted,25,1
+    2,1,2026-03-01T23:05:00Z,30,0,0,g,accepted,25,1
+    """
+  stdout = """
+    S
+    Finished:  0.702 deg² of 0.790 deg² (88.7%)
+    Cells:     214 of 241, at HEALPix nside 1024
+    Exposures: 2 counted, 0 rejected or below the cuts
+    Copies:    0 extra, not counted again
+
+    Filter   Depth  Nights  Meets both  Share
+    g       24.300       1  0.702 deg²  88.7%
+
+    Season  Exposures  Newly finished    Finished  Share
+    A               2      0.702 deg²  0.702 deg²  88.7%
+
+    Unfinished regions, with the most area left first
+    1. F: 0.089 deg² left of 0.790 deg² (88.7% finished)
+       g falls short on 0.089 deg²
+         0.089 deg² has no usable exposure
+
+    """
+  with_example(() => {
+    expect run_on(small_circle_in(g_alone), layout, [log]) == CommandResult { stdout }
+  })
+}

@@ -37,7 +37,8 @@ scatter() {
 scatter 1 100000 'sprintf("%d-%02d-%02d", 2020 + i % 5, 1 + i % 11, 1 + i % 27)' > log.csv
 scatter 200000 20000 '"2024-06-02"' > candidates.csv
 
-skydepth() { "$PROGRAM" --survey survey.json --camera camera.csv log.csv "$@"; }
+camera=camera.csv
+skydepth() { "$PROGRAM" --survey survey.json --camera "$camera" log.csv "$@"; }
 plan() { skydepth --candidates "$1" --night 2024-06-01 --picks 300; }
 
 plan candidates.csv > planned
@@ -59,6 +60,18 @@ check_forecast() {
 }
 
 check_forecast candidates.csv
+
+# Takes a length, and plans with two dead strips that cross the camera. If their overhang widened the
+# search for exposures or candidates, the longest would run out of time.
+plan_with_strips() (
+  { cat camera.csv; echo "0,0.3,$1,0.01,dead"; echo "0.3,0,0.01,$1,dead"; } > striped.csv
+  camera=striped.csv
+  plan candidates.csv
+)
+
+plan_with_strips 2 > flush
+plan_with_strips 180 > overhanging
+diff flush overhanging
 
 # The slowest case: every candidate overlaps every pick, and no cell is ever deep enough.
 # slow/planning.sh runs it with all of the candidates.
