@@ -179,6 +179,24 @@ test "masks never change whether a layout is refused, or why" (seed: u32) {
   expect refusal(() => parse(header + rows.join("\n"))) == unmasked
 }
 
+// The field's radius sets how many exposures are tried on each cell, and the bins' width how many
+// sensors are tried for each of those.
+test "rectangles that never record light widen neither the field nor the bins" (seed: u32) {
+  var rng = random.new(seed)
+  var rows = random_mosaic(edit rng)
+  before = parse(header + rows.join("\n"))
+  for _ in 0..1 + rng.below(3) {
+    drawn = random_rectangle(edit rng)
+    undated = Rectangle { ..drawn, first_night: none }
+    rows.push(if rng.below(2) == 0 { undated.row("dead") } else { drawn.row("mask") })
+  }
+
+  rng.shuffle(edit rows)
+  after = parse(header + rows.join("\n"))
+  expect after.field_radius() == before.field_radius()
+  expect after.bin_width == before.bin_width
+}
+
 test "sensors that touch at half a microdegree leave no crack" {
   camera = parse(header + "a,1.200006,0,0.200001,1,live,\nb,1.400007,0,0.200001,1,live,")
   expect camera.records(Point { x: each(1_300_005..1_300_009), y: 0 }, 0)

@@ -401,6 +401,23 @@ test "a mask never adds progress" (seed: u16, site: Site) {
   for at, filter in before.filters { expect after.filters[at].met <= filter.met }
 }
 
+test "a dead strip blocks what a mask would, however far it overhangs" (seed: u16, site: Site) {
+  var rng = random.new(seed)
+  var survey = random_survey(edit rng, site)
+  drawn = Sensor { ..random_mask(edit rng, survey.radius, first_night: 0), dead_since: none }
+  across = 3.2 * survey.radius  // That spans the camera from wherever a mask is drawn.
+  longer = between(edit rng, across, 180.0)
+  (mask, strip) = if rng.below(2) == 0 {
+    (Sensor { ..drawn, width: across }, Sensor { ..drawn, width: longer, status: :dead })
+  } else {
+    (Sensor { ..drawn, height: across }, Sensor { ..drawn, height: longer, status: :dead })
+  }
+
+  masked = run(Survey { ..survey, sensors: survey.sensors + [mask] })
+  survey.sensors.insert(rng.below(survey.sensors.size + 1), strip)
+  expect run(survey) == masked
+}
+
 test "raising or removing a limit never undoes progress" (seed: u16, site: Site, is_removed: Bool) {
   var rng = random.new(seed)
   var survey = random_survey(edit rng, site)
