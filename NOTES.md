@@ -27,6 +27,8 @@
 15. A rejection with no version never leaves an accepted copy of its exposure counted.
 16. No candidate is picked while a deeper usable one with the same filter, pointing and rotation is
     left.
+17. How far an undated dead rectangle overhangs the camera changes neither the report nor,
+    noticeably, its time.
 
 ## Other rules that a user would notice
 - Depths are rounded to 0.001 magnitude as they're read, and pointings, rotations and sensors' edges

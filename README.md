@@ -102,7 +102,8 @@ on a later line of a quoted value or in the header is read like any other charac
 
 A dated `dead` rectangle that lies within no other is taken for a sensor, which recorded light all
 over until its date, even across a gap. So give a fault that spans sensors, such as a failed readout
-board, as a `mask`.
+board, as a `mask`. A mask or an undated `dead` rectangle may overhang the camera by any amount, which
+changes neither the report nor, noticeably, its time.
 
 | Exposures (CSV) | |
 |-|-|

@@ -21,6 +21,9 @@ fn Sensor.holds(self, point: Point) -> Bool {
 
 fn Sensor.is_mask(self) -> Bool { @health is :mask(_) }
 
+// Only these rectangles give the camera its size. The others may overhang it by any amount.
+fn Sensor.ever_records(self) -> Bool { @health is :live | :dead_since(_) }
+
 fn Sensor.blocks_on(self, night: Night) -> Bool {
   match @health {
     :live => false
@@ -37,7 +40,7 @@ spec fn Sensor.is_within(self, limit: Int) -> Bool {
 }
 
 // To spare each lookup a search of every sensor, the focal plane is cut into square bins, and each
-// lists the sensors and masks that touch it. Masks may reach past the bins, where nothing records.
+// lists the sensors and masks that touch it. Nothing records past the bins.
 const bins_across = 64
 
 pub type Camera {
@@ -47,7 +50,7 @@ pub type Camera {
 }
   claim @bin_width > 0 and @bins.size == bins_across * bins_across
   claim every sensor in @sensors {
-    sensor.is_mask() or sensor.is_within(@bin_width * (bins_across / 2))
+    not sensor.ever_records() or sensor.is_within(@bin_width * (bins_across / 2))
   }
   claim every listed in @bins {
     every sensor in listed { @sensors.has(sensor) }
@@ -63,7 +66,7 @@ pub fn Camera.new(take sensors: List<Sensor>) -> Camera {
 
   var extent = 0
   for sensor in sensors {
-    if sensor.is_mask() { continue }
+    if not sensor.ever_records() { continue }
     extent = max(extent, max(sensor.extent().x, sensor.extent().y))
   }
 
@@ -105,7 +108,7 @@ fn Camera.sensors_near(self, point: Point) -> [Sensor] {
   claim every sensor in result { @sensors.has(sensor) }
   claim every sensor in @sensors {
     if sensor.holds(point) {
-      result.has(sensor) or (sensor.is_mask() and result.is_empty())
+      result.has(sensor) or (not sensor.ever_records() and result.is_empty())
     }
   }
 
@@ -122,7 +125,7 @@ fn Camera.sensors_near(self, point: Point) -> [Sensor] {
 pub fn Camera.field_radius(self) -> F64 {
   var radius = 0.0
   for sensor in @sensors {
-    if sensor.is_mask() { continue }
+    if not sensor.ever_records() { continue }
     radius = max(radius, F64(sensor.extent().x).hypot(F64(sensor.extent().y)))
   }
 
