@@ -1,9 +1,9 @@
 # Notes
 
 ## Open questions
-- Which of a night's exposures are the surplus, when there are more than `max_per_night`? The ticket
-  doesn't say. A cell keeps the deepest, since keeping the first or the latest would break rules 3
-  and 9. So a candidate can still help a cell whose night is full, by displacing a shallower exposure.
+- Is a dated `dead` rectangle part of "the camera" in rule 17? It's taken to be, since it may be a
+  sensor. So one that hangs off a live sensor's edge is accepted if an undated `dead` strip is long
+  enough to enclose it, and refused if the strip stops at that edge.
 
 ## Rules that must always hold
 1. A cell is finished exactly when every required filter has both its depth and its number of
@@ -58,4 +58,5 @@
   Candidates that differ only in their ids are separate exposures, and each may be picked.
 - A candidate that reaches no promised cell isn't counted as set aside. It's just never picked.
 - `--picks` is read as a 64-bit integer, so a number above 2^63 - 1 is a bad command line.
-- A `max_per_night` of `null` is the same as none, as it is for a filter's cuts.
+- A filter's cut of `null` is the same as none.
+- `--help` prints the help even if it's given twice.

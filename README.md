@@ -90,7 +90,7 @@ on a later line of a quoted value or in the header is read like any other charac
 |-|-|
 | `name`, `nside` | The report's title, and the grid's resolution, which is a power of two |
 | `longitude` | The telescope's, east of Greenwich, from -180 to 180 |
-| `filters` | Each has a `name`, and the `depth` and `nights` that every cell needs. `max_seeing` and `min_exposure_depth` are optional cuts on exposures. `max_per_night` is an optional whole number from 1: the most exposures from any one night that a cell stacks |
+| `filters` | Each has a `name`, and the `depth` and `nights` that every cell needs. `max_seeing` and `min_exposure_depth` are optional cuts on exposures. `max_per_night` is an optional whole number from 1: the most exposures from any one night that a cell stacks. Without it, or if it's `null`, there's no limit |
 | `seasons` | In order, each with a `name` and the night that it `starts` |
 | `regions` | Each has a `name`, and is the union of its `shapes`. A `circle` has `ra`, `dec` and `radius`. A `box` runs east from `ra_from` to `ra_to`, through 0 if need be, and from `dec_from` to `dec_to` |
 
@@ -170,7 +170,9 @@ for the report if that same fact does.
 end at counts of cells. They don't say that good input is accepted. The census also shares some of
 the program's code, so a mistake there would be in both. That leaves these only tested:
 - reading the files and matching their columns' names, which other input is refused (such as a log
-  that needs a seeing column), turning cells into square degrees, and printing the report
+  that needs a seeing column, or a commented row), the command line, turning cells into square
+  degrees, and printing the report
+- that a rectangle's overhang costs no time
 - the shared code: where a cell's center is, which regions hold it, the projection, the edges of
   sensors and masks and the nights on which they block light, the cuts, the formula for depth, and
   which night a time falls in
