@@ -187,8 +187,9 @@ and headers in any case.
 **Proved of the picks,** given the cells that each candidate was found to reach, and what they lack:
 - Every pick helps some cell, and no candidate left at that point ranks above it. Its figures are
   right for the picks before it, and it finishes exactly as many cells as it says.
-- No candidate is picked while one is left that weighs more in the same filter and reaches all of its
-  cells. That a deeper exposure always weighs more is tested, for every depth.
+- No candidate is picked while a deeper one in the same filter, which reaches all of its cells, is
+  left. The proof compares their terms in the formula for depth. That each extra 0.001 gives a larger
+  term is only tested, for every depth.
 - No candidate is picked twice, and the picks run out only when no candidate that's left helps a cell.
 - Which id ranks first doesn't depend on the candidates' order.
 - A pick leaves a cell lacking just the depth and nights that it would if the same exposure were
