@@ -1,55 +1,47 @@
 # Notes
 
-## Open questions
-- Is a dated `dead` rectangle part of "the camera" in rule 17? It's taken to be, since it may be a
-  sensor. So one that hangs off a live sensor's edge is accepted if an undated `dead` strip is long
-  enough to enclose it, and refused if the strip stops at that edge.
-
 ## Rules that must always hold
 1. A cell is finished exactly when every required filter has both its depth and its number of
    separate nights.
-2. An exposure counts once, however many reprocessed copies of it there are.
+2. An exposure counts once, however many reprocessed copies of it there are, and no two exposures in
+   a report share a filter and an instant.
 3. Adding an accepted exposure never reduces depth, even near a pole or where right ascension wraps.
-4. Sky that fell in a gap, on a dead sensor, under a mask or in a rejected exposure gets no credit.
-5. Every promised cell is counted once, as finished or unfinished, and the seasons add up to the
+4. Sky that fell in a gap, on a dead sensor or under a mask gets no credit, and adding a mask never
+   gives any cell more depth or nights.
+5. A rejected exposure gives no credit, and a rejection with no version never leaves an accepted copy
+   of its exposure counted.
+6. No cell gets depth from more than `max_per_night` exposures of one night in that filter, and
+   raising or removing that limit never makes any cell shallower.
+7. Every promised cell is counted once, as finished or unfinished, and the seasons add up to the
    finished area.
-6. The order of the exposures doesn't change the report.
-7. No two exposures in a report share a filter and an instant.
-8. The case of a column's name never changes a report.
-9. Adding a mask never gives any cell more depth or nights.
-10. The forecast comes true. If the picks are logged as accepted exposures on their night, with new
-    ids and times, the report's finished area is exactly the forecast, which is today's plus what
-    each pick finishes.
-11. Every pick helps some cell, and no candidate left at that point ranked above it.
-12. The order of the candidates' rows never changes the output.
-13. No cell gets depth from more than `max_per_night` exposures of one night in that filter.
-14. Raising or removing a `max_per_night` never makes any cell shallower.
-15. A rejection with no version never leaves an accepted copy of its exposure counted.
-16. No candidate is picked while a deeper usable one with the same filter, pointing and rotation is
-    left.
-17. How far an undated dead rectangle overhangs the camera changes neither the report nor,
-    noticeably, its time.
+8. The output never depends on the order of the exposures or of the candidates, or on the case of a
+   column's name.
+9. The forecast comes true. If the picks are logged as accepted exposures on their night, with new
+   ids and times, the report's finished area is exactly the forecast, which is today's plus what
+   each pick finishes.
+10. Every pick helps some cell, and no candidate left at that point ranked above it. In particular,
+    none is picked while a deeper usable one with the same filter, pointing and rotation is left.
+11. How far an undated dead rectangle overhangs the camera changes neither the report nor,
+    noticeably, its time. The camera includes its dated dead rectangles.
 
 ## Other rules that a user would notice
-- Depths are rounded to 0.001 magnitude as they're read, and pointings, rotations and sensors' edges
-  to 0.000001 degree. A stack that's exactly as deep as required meets the requirement.
+- Depths are rounded to 0.001 magnitude as they're read, and pointings, rotations and the edges of
+  the camera's rectangles to 0.000001 degree. A stack that's exactly as deep as required meets the
+  requirement.
 - Times are rounded down to the microsecond before they're compared, and a leap second is read as
   the second after it.
 - A depth outside 5 to 35 is refused, since it's a placeholder such as 0 or 99. In a rejected row,
   the depth and the seeing may be any number, or blank.
-- An exposure's quality is its depth, its seeing and its status.
+- An ignored column's name may be repeated, even in the same case.
 - A copy that fails the survey's cuts is left out, but withdraws no other copy.
 - A copy is credited to the night when the exposure was taken, so reprocessing can change a past
   season's figures.
 - An exposure that would count, but was taken before the first season, is refused. The last season
   has no end, so one that's dated in the future counts.
 - A region that holds no cell's center is refused, since it would otherwise look finished.
-- A box includes its western and southern edges, and not the other two. One with no width is refused,
-  and that includes one from 360 to 0.
-- A circle includes its edge. A sensor or a mask includes its edges at low x and y, and not the
-  other two.
-- An ignored column's name may be repeated, even in the same case.
-- Ids and filters' names are compared exactly, so `g` and `G` are different filters.
+- A circle includes its edge. A box includes its western and southern edges, and a rectangle of the
+  camera those at low x and y, but neither includes its other two.
+- A box with no width is refused, and that includes one from 360 to 0.
 - Regions with the same area left are ranked in the survey file's order.
 - Percentages are rounded down, and a shortfall in depth is never shown as less than 0.001.
 - In a file of candidates, `time`, `status` and `version` are ignored like any other column, so a
@@ -58,5 +50,3 @@
   Candidates that differ only in their ids are separate exposures, and each may be picked.
 - A candidate that reaches no promised cell isn't counted as set aside. It's just never picked.
 - `--picks` is read as a 64-bit integer, so a number above 2^63 - 1 is a bad command line.
-- A filter's cut of `null` is the same as none.
-- `--help` prints the help even if it's given twice.

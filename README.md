@@ -11,8 +11,8 @@ That prints [example/report.txt](example/report.txt), which begins:
     Example Survey
     Finished:  9.97 deg² of 17.36 deg² (57.4%)
 
-You can name several exposure logs, but giving any option twice is a bad command line, even with the
-same value. With `--json`, the same figures are printed as JSON, where each area is a count of cells
+You can name several exposure logs, but giving any option except `--help` twice is a bad command line,
+even with the same value. With `--json`, the same figures are printed as JSON, where each area is a count of cells
 and `cell_area` is one cell's in square degrees. The exit code is 0 for a report, 1 for bad input,
 2 for a bad command line and 3 if the report couldn't be written, or 141 if that was because a pipe
 closed.
@@ -79,8 +79,8 @@ night, log what you've taken and remove it from the candidates, or it may be pic
 
 ## Input
 [example/](example) has one of each file. Angles are in degrees, and other CSV columns are ignored.
-Columns' names are matched without regard to the case of A to Z, but values are exact. A header with
-two names for one of these columns, such as `depth` and `DEPTH`, is refused.
+Columns' names are matched without regard to the case of A to Z, but values are exact, so `g` and
+`G` are different filters or ids. A header with two names for one of these columns, such as `depth` and `DEPTH`, is refused.
 
 Comments aren't supported, so a CSV row whose line begins with `#`, after any spaces or tabs, is
 refused. If a row's first value really begins with `#`, quote it, as in `"#1"`. A `#` later in a row,
@@ -90,7 +90,7 @@ on a later line of a quoted value or in the header is read like any other charac
 |-|-|
 | `name`, `nside` | The report's title, and the grid's resolution, which is a power of two |
 | `longitude` | The telescope's, east of Greenwich, from -180 to 180 |
-| `filters` | Each has a `name`, and the `depth` and `nights` that every cell needs. `max_seeing` and `min_exposure_depth` are optional cuts on exposures. `max_per_night` is an optional whole number from 1: the most exposures from any one night that a cell stacks. Without it, or if it's `null`, there's no limit |
+| `filters` | Each has a `name`, and the `depth` and `nights` that every cell needs. `max_seeing` and `min_exposure_depth` are optional cuts on an exposure's quality, and `null` means no cut. `max_per_night` is an optional whole number from 1: the most exposures from any one night that a cell stacks. Without it, or if it's `null`, there's no limit |
 | `seasons` | In order, each with a `name` and the night that it `starts` |
 | `regions` | Each has a `name`, and is the union of its `shapes`. A `circle` has `ra`, `dec` and `radius`. A `box` runs east from `ra_from` to `ra_to`, through 0 if need be, and from `dec_from` to `dec_to` |
 
@@ -103,7 +103,9 @@ on a later line of a quoted value or in the header is read like any other charac
 A dated `dead` rectangle that lies within no other is taken for a sensor, which recorded light all
 over until its date, even across a gap. So give a fault that spans sensors, such as a failed readout
 board, as a `mask`. A mask or an undated `dead` rectangle may overhang the camera by any amount, which
-changes neither the report nor, noticeably, its time.
+changes neither the report nor, noticeably, its time. A dated `dead` rectangle is part of the camera.
+One that hangs off a live sensor is accepted if an undated `dead` rectangle encloses it, and refused
+if that strip stops short.
 
 | Exposures (CSV) | |
 |-|-|
