@@ -2,24 +2,20 @@
 // corner of its tile, and is only just inside the shape or the camera's field.
 import random
 import ./camera { Point, Sensor }
+import ./helpers { often_an_end, random_tile }
 import ./pointing { Pointing }
 import ./regions { Box, Circle }
-
-fn often_an_end(edit rng: random.Rng, count: Int) -> Int {
-  [0, count - 1, rng.below(count)][rng.below(3)]
-}
 
 // A tile of any size, and one of its cells on any finer grid.
 fn random_tile_and_cell(edit rng: random.Rng) -> (Tile, Tile) {
   order = rng.below(30)
   (nside, across) = (1 << order, 1 << rng.below(30 - order))
-  (x, y) = (often_an_end(edit rng, nside), often_an_end(edit rng, nside))
-  tile = Tile { nside, face: rng.below(12), x, y }
+  tile = random_tile(edit rng, nside)
   cell = Tile {
     nside: nside * across,
     face: tile.face,
-    x: x * across + often_an_end(edit rng, across),
-    y: y * across + often_an_end(edit rng, across),
+    x: tile.x * across + often_an_end(edit rng, across),
+    y: tile.y * across + often_an_end(edit rng, across),
   }
 
   (tile, cell)

@@ -1,5 +1,6 @@
 import random
 import ./camera { Point }
+import ./helpers { random_tile }
 import ./pointing { Pointing }
 import ./regions
 import ./stacking { Frame, Goal }
@@ -98,13 +99,6 @@ test "the sweep counts what trying every frame on every cell does" (seed: u32, o
 }
 
 type Order = Int where 8 <= it <= 24
-
-// Many of these touch a face's edge or corner, where the poles and right ascension 0 are.
-fn random_tile(edit rng: random.Rng, nside: Int) -> Tile {
-  x = [0, nside - 1, rng.below(nside)][rng.below(3)]
-  y = [0, nside - 1, rng.below(nside)][rng.below(3)]
-  Tile { nside, face: rng.below(12), x, y }
-}
 
 // A square sensor that runs from a corner toward the optical axis.
 fn sensor_ending_at(corner: Point, side: Int) -> camera.Sensor {

@@ -1,19 +1,12 @@
 import random
 import tasks
-import ./helpers { refusal }
+import ./helpers { candidates_header, log_header, read_logs, refusal }
 
-const header = "id,version,time,ra,dec,rotation,filter,status,depth,seeing\n"
 const first = "e1,1,2026-03-02T03:00:00Z,360,-30,-90,g,accepted,23.5,0.9\n"
-
-fn read(logs: [Text]) -> Exposures {
-  var exposures = Exposures.new()
-  for log in logs { exposures.add_log(log, filters: []) }
-  exposures
-}
 
 test "copies in different logs are one exposure, however they spell its time and angles" {
   again = "e1,2,2026-03-01T23:00:00-04:00,0,-30.0,270,g,rejected,-99,nan\n"
-  exposures = read([header + first, header + again])
+  exposures = read_logs([log_header + first, log_header + again])
   expect exposures.by_id.size == 1
   expect exposures.by_id["e1"].copies
     == [:accepted(1, Quality { depth: 23_500, seeing: 0.9 }), :rejected(2)]
@@ -22,27 +15,28 @@ test "copies in different logs are one exposure, however they spell its time and
 test "the version and the seeing may be left out, and other columns are ignored" {
   log = "id,time,ra,dec,rotation,filter,status,depth,airmass\n"
     + "e1,2026-03-02T03:00:00Z,1,2,3,g,accepted,23,1.2\n"
-  expect read([log]).by_id["e1"].copies == [:accepted(1, Quality { depth: 23_000, seeing: none })]
+  expect read_logs([log]).by_id["e1"].copies
+    == [:accepted(1, Quality { depth: 23_000, seeing: none })]
 }
 
 test "a name is matched past a byte-order mark, quotes and spaces, and lines keep their numbers" {
   log = "\u{FEFF}\r\n\"ID\", Version ,time,ra,dec,rotation,filter,status,depth,SEEING,\"a\nb\"\r\n"
     + first.replace("\n", ",0\r\n")
-  expect read([log]).by_id["e1"].copies == read([header + first]).by_id["e1"].copies
-  expect refusal(() => read([log.replace("23.5", "")]))
+  expect read_logs([log]).by_id["e1"].copies == read_logs([log_header + first]).by_id["e1"].copies
+  expect refusal(() => read_logs([log.replace("23.5", "")]))
     == "an accepted exposure needs a depth, on line 4"
 }
 
 test "only A to Z lose their case, and only in the header" {
-  expect refusal(() => read([header.replace("id", "İD") + first]))
+  expect refusal(() => read_logs([log_header.replace("id", "İD") + first]))
     == "the header has no column named id"
-  expect refusal(() => read([header + first.replace("accepted", "Accepted")]))
+  expect refusal(() => read_logs([log_header + first.replace("accepted", "Accepted")]))
     == "status: must be one of the allowed values (accepted, rejected), on line 2"
 }
 
 test "a copy can't change what the telescope did" {
   (was, now) = each(("T03", "T04"), ("360", "359"), ("-30", "-31"), ("-90", "90"), (",g,", ",r,"))
-  expect refusal(() => read([header + first + first.replace(was, now)]))
+  expect refusal(() => read_logs([log_header + first + first.replace(was, now)]))
     == "copies of exposure e1 differ in time, filter, pointing or rotation, on line 3"
 }
 
@@ -56,31 +50,31 @@ test "a bad row is refused, with the reason" {
     ("23.5", "99", "depth: must be a magnitude from 5 to 35"),
     ("0.9", "-1", "seeing: must be above 0 arcseconds"),
   )
-  expect refusal(() => read([header + first.replace(good, bad)])) == "{message}, on line 2"
+  expect refusal(() => read_logs([log_header + first.replace(good, bad)])) == "{message}, on line 2"
 }
 
 test "a log may have no rows, but it needs its header" {
-  expect read([header]).by_id.is_empty()
-  expect refusal(() => read([""])) == "the file is empty"
-  expect refusal(() => read([first])) == "the header has no column named id"
+  expect read_logs([log_header]).by_id.is_empty()
+  expect refusal(() => read_logs([""])) == "the file is empty"
+  expect refusal(() => read_logs([first])) == "the header has no column named id"
 }
 
 test "a damaged log is read or refused, without a crash" (position: u16, new_byte: u8?) {
-  var log = (header + first).into_bytes()
+  var log = (log_header + first).into_bytes()
   index = Int(position) % log.size
   if new_byte is some(byte) { log[index] = byte } else { log.truncate(index) }
-  _ = tasks.isolated(limits: tasks.Limits { cpu: :total(1s) }, () => refusal(() => read([
+  _ = tasks.isolated(limits: tasks.Limits { cpu: :total(1s) }, () => refusal(() => read_logs([
     log.utf8_lossy(),
   ])))
 }
 
 test "rows with different ids are different exposures, however alike the ids are" {
   other = first.replace("e1", each("E1", "e01", "e1b")).replace(":00Z", ":01Z")
-  expect read([header + first + other]).by_id.size == 2
+  expect read_logs([log_header + first + other]).by_id.size == 2
 }
 
 test "a filter's name is kept as it's written" {
-  expect read([header + first.replace(",g,", ",G,")]).by_id["e1"].observation.filter == "G"
+  expect read_logs([log_header + first.replace(",g,", ",G,")]).by_id["e1"].observation.filter == "G"
 }
 
 data Drawn { id: Int, filter: Text, time: Moment }
@@ -106,7 +100,7 @@ fn random_rows(edit rng: random.Rng) -> List<Drawn> {
 test "logs are refused just when two ids share a filter and an instant" (seed: u32) {
   var rng = random.new(seed)
   rows = random_rows(edit rng)
-  var logs: List<Text> = [header, header, header]
+  var logs: List<Text> = [log_header, log_header, log_header]
   for row in rows {
     written = time.Timestamp.of(row.time).format_with_offset([0, 60, -210][rng.below(3)])
     (version, status) = (rng.below(3), ["accepted", "rejected"][rng.below(2)])
@@ -122,14 +116,13 @@ test "logs are refused just when two ids share a filter and an instant" (seed: u
   })
 
   if clashes.is_empty() {
-    expect read(logs).by_id.size == Set.of(rows.map(row => row.id)).size
+    expect read_logs(logs).by_id.size == Set.of(rows.map(row => row.id)).size
   } else {
-    message = refusal(() => read(logs))
+    message = refusal(() => read_logs(logs))
     expect clashes.any(clash => message.starts_with(clash))
   }
 }
 
-const candidates_header = "id,ra,dec,rotation,filter,depth,seeing\n"
 const first_candidate = "e1,360,-30,-90,g,23.5,0.9\n"
 
 // Only g is cut on seeing.
@@ -143,7 +136,7 @@ test "a candidate is read as the accepted exposure that it would be" {
     candidates_header + first_candidate,
     "Filter,ID,RA,Dec,Rotation,DEPTH,Seeing,status,time,Time\ng,e1,0,-30,270,23.5,0.9,rejected,a,b",
   )
-  expect read_candidates(text) == read([header + first]).by_id
+  expect read_candidates(text) == read_logs([log_header + first]).by_id
 }
 
 test "a bad candidate is refused in the same words as a bad exposure" {
@@ -160,7 +153,7 @@ test "a bad candidate is refused in the same words as a bad exposure" {
   row = first_candidate.replace(good, bad).replace(",g,", each(",g,", ",unrequired,"))
   message = refusal(() => read_candidates(candidates_header + row))
   expect message.ends_with("on line 2")
-  expect message == refusal(() => read([header + first.replace(good, bad)]))
+  expect message == refusal(() => read_logs([log_header + first.replace(good, bad)]))
 }
 
 test "there may be no candidates, but they need their header" {

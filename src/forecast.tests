@@ -1,6 +1,6 @@
 // Plans a night of each of many random surveys.
 import random
-import ./exposures { Exposures }
+import ./helpers { read_survey }
 import ./model { Row, Survey }
 import ./random_surveys as surveys { Site }
 
@@ -32,10 +32,8 @@ fn random_scenario(edit rng: random.Rng, site: Site) -> Scenario {
 }
 
 fn Scenario.run(self) -> Forecast {
-  promised = plan.parse(surveys.plan_text(@survey))
+  (promised, logged) = read_survey(surveys.plan_text(@survey), [surveys.log_text(@survey.rows)])
   layout = camera.parse(surveys.layout_text(@survey.sensors))
-  var logged = Exposures.new()
-  logged.add_log(surveys.log_text(@survey.rows), promised.filters)
 
   // A log's other columns are ignored in a file of candidates.
   date = time.Date.from_day_number(@night)

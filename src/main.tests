@@ -1,5 +1,6 @@
 // These tests run the real main on a simulated machine.
 import server/scenarios { CommandResult, run_command, start_command, write_file }
+import ./helpers { candidates_header, log_header, unversioned_log_header }
 
 const survey_text: Str = embed "../example/survey.json"
 const camera_text: Str = embed "../example/camera.csv"
@@ -78,7 +79,6 @@ const circle = `
 
 const camera_header = "x,y,width,height,status,dead_since\n"
 const one_sensor = camera_header + "0,0,6,6,live,\n"
-const log_header = "id,version,time,ra,dec,rotation,filter,status,depth,seeing\n"
 
 // The logs are named log1.csv, log2.csv and so on.
 fn run_on(survey: Str, layout: Str, logs: [Text], options: Str = "") -> CommandResult {
@@ -292,7 +292,6 @@ fn survey_of(filters: Str, circles: [(F64, F64, F64)], longitude: F64 = 0.0) -> 
 }
 
 const g_and_r = `{"name": "g", "depth": 24.3, "nights": 1}, {"name": "r", "depth": 24, "nights": 1}`
-const candidates_header = "id,ra,dec,rotation,filter,depth,seeing\n"
 const planning = "--candidates candidates.csv --night 2026-03-01"
 
 // What planning a night adds to the report, which must be otherwise unchanged.
@@ -665,11 +664,10 @@ fn small_circle_in(filters: Str) -> Text {
 }
 
 const small_sensor = camera_header + "0,0,2,2,live,\n"
-const unversioned_header = "id,time,ra,dec,rotation,filter,status,depth,seeing\n"
 
 test "a rejection with no version is refused if the exposure was reprocessed" with scenarios {
   accepted = log_header + "e77,2,2026-03-01T23:00:00Z,10,0,0,g,accepted,25,1\n"
-  rejected = unversioned_header + "e77,2026-03-01T23:00:00Z,10,0,0,g,rejected,,\n"
+  rejected = unversioned_log_header + "e77,2026-03-01T23:00:00Z,10,0,0,g,rejected,,\n"
   logs = each([accepted, rejected], [rejected, accepted])
   with_example(() => {
     expect run_on(small_circle_in(g_alone), small_sensor, logs) == refused(
@@ -680,7 +678,7 @@ test "a rejection with no version is refused if the exposure was reprocessed" wi
 }
 
 test "otherwise, a log with no version column has version 1" with scenarios {
-  first = unversioned_header + """
+  first = unversioned_log_header + """
     e1,2026-03-01T23:00:00Z,10,0,0,g,rejected,,
     e2,2026-03-01T23:05:00Z,10,0,0,g,accepted,25,1
     e3,2026-03-01T23:10:00Z,10,0,0,g,rejected,,

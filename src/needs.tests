@@ -1,12 +1,8 @@
+import ./helpers { frame }
 import ./nights { Limit }
-import ./pointing { Pointing }
 import ./stacking { Frame, Goal }
 
 const planned_night = 7
-
-fn frame(night: Night, weight: Weight, ra: F64 = 0.0) -> Frame {
-  Frame { axes: Pointing.from_degrees(ra, 0.0, 0.0).axes(), night, weight }
-}
 
 // The need at the origin, for a goal of weight 10 on two nights.
 fn need_after(take frames: List<Frame>, max_per_night: Limit? = none) -> Need {

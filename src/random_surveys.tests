@@ -3,10 +3,8 @@ import json
 import random
 import time
 import ./camera
-import ./exposures { Exposures }
-import ./helpers { refusal }
+import ./helpers { log_header, read_survey, refusal }
 import ./model { Filter, Place, Reached, Row, Sensor, Status, Survey }
-import ./plan
 import ./report
 import ./summary { FilterLack, Summary }
 
@@ -208,7 +206,7 @@ pub fn layout_text(sensors: [Sensor]) -> Text {
 }
 
 pub fn log_text(rows: [Row]) -> Text {
-  var log = "id,version,time,ra,dec,rotation,filter,status,depth,seeing\n"
+  var log: Text = log_header
   for row in rows {
     status = if row.is_accepted { "accepted" } else { "rejected" }
     seeing = row.seeing.map(width => "{width}") else ""
@@ -221,9 +219,7 @@ pub fn log_text(rows: [Row]) -> Text {
 
 // Takes only the plan from the survey.
 fn run_files(survey: Survey, layout: Str, logs: [Text]) -> Summary {
-  promised = plan.parse(plan_text(survey))
-  var logged = Exposures.new()
-  for log in logs { logged.add_log(log, promised.filters) }
+  (promised, logged) = read_survey(plan_text(survey), logs)
   summary.summarize(promised, camera.parse(layout), logged)
 }
 
@@ -363,9 +359,9 @@ test "rejected exposures, or a dead or masked camera, leave every cell unobserve
   }
 }
 
-fn expect_no_less_progress(after: Summary, before: Summary) {
-  for at, season in before.seasons { expect after.seasons[at].finished >= season.finished }
-  for at, filter in before.filters { expect after.filters[at].met >= filter.met }
+fn expect_no_less_progress(found: Summary, than: Summary) {
+  for at, season in than.seasons { expect found.seasons[at].finished >= season.finished }
+  for at, filter in than.filters { expect found.filters[at].met >= filter.met }
 }
 
 test "an accepted exposure or copy never undoes progress" (seed: u16, site: Site, is_copy: Bool) {
@@ -386,19 +382,16 @@ test "an accepted exposure or copy never undoes progress" (seed: u16, site: Site
     seeing: random_seeing(edit rng),
   })
 
-  expect_no_less_progress(run(survey), before)
+  expect_no_less_progress(run(survey), than: before)
 }
 
 test "a mask never adds progress" (seed: u16, site: Site) {
   var rng = random.new(seed)
   var survey = random_survey(edit rng, site)
-  before = run(survey)
+  unmasked = run(survey)
   survey.sensors.push(random_mask(edit rng, survey.radius, survey.seasons[0]))
   rng.shuffle(edit survey.sensors)
-  after = run(survey)
-
-  for at, season in before.seasons { expect after.seasons[at].finished <= season.finished }
-  for at, filter in before.filters { expect after.filters[at].met <= filter.met }
+  expect_no_less_progress(unmasked, than: run(survey))
 }
 
 test "a dead strip blocks what a mask would, however far it overhangs" (seed: u16, site: Site) {
@@ -425,7 +418,7 @@ test "raising or removing a limit never undoes progress" (seed: u16, site: Site,
   survey.filters[changed].max_per_night = limit
   before = run(survey)
   survey.filters[changed].max_per_night = if is_removed { none } else { limit + 1 }
-  expect_no_less_progress(run(survey), before)
+  expect_no_less_progress(run(survey), than: before)
 }
 
 // Adds columns of zeros to a file, and writes each name in lower, upper or mixed case.

@@ -1,5 +1,5 @@
 import random
-import ./helpers { refusal }
+import ./helpers { log_header, read_survey, refusal, unversioned_log_header }
 
 const survey = `
   {"name": "Test", "nside": 64, "longitude": -75,
@@ -9,16 +9,12 @@ const survey = `
    "regions": [{"name": "Spot", "shapes": [{"type": "circle", "ra": 0, "dec": 0, "radius": 5}]}]}
   `
 
-const header = "id,version,time,ra,dec,rotation,filter,status,depth,seeing\n"
-
 fn select_logs(logs: [Text]) -> Selection {
-  promised = plan.parse(survey)
-  var logged = Exposures.new()
-  for log in logs { logged.add_log(log, promised.filters) }
+  (promised, logged) = read_survey(survey, logs)
   select(logged, promised)
 }
 
-fn select_rows(rows: Str) -> Selection { select_logs([header + rows]) }
+fn select_rows(rows: Str) -> Selection { select_logs([log_header + rows]) }
 
 test "each exposure is counted once, or set aside with a reason" {
   selected = select_rows("""
@@ -62,8 +58,8 @@ fn random_copy(edit rng: random.Rng) -> Drawn {
 fn Drawn.log(self) -> Text {
   status = if @is_accepted { "accepted" } else { "rejected" }
   rest = "2026-07-01T05:00:00Z,0,0,0,{["g", "r", "z"][@id]},{status},23,{@seeing}"
-  version = @version else return header.replace("version,", "") + "e{@id},{rest}"
-  header + "e{@id},{version},{rest}"
+  version = @version else return unversioned_log_header + "e{@id},{rest}"
+  log_header + "e{@id},{version},{rest}"
 }
 
 test "a rejection with no version leaves no copy counted, and is refused only if in doubt" (

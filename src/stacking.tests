@@ -1,10 +1,6 @@
-import ./pointing { Pointing }
+import ./helpers { frame }
 
 fn square_camera() -> Camera { camera.parse("x,y,width,height,status\n0,0,2,2,live") }
-
-fn frame(night: Night, weight: Weight, ra: F64 = 0.0) -> Frame {
-  Frame { axes: Pointing.from_degrees(ra, 0.0, 0.0).axes(), night, weight }
-}
 
 // The stack at the origin, for a goal of weight 10 on two nights.
 fn stack_of(take frames: List<Frame>, max_per_night: Limit? = none) -> Stack {

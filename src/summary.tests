@@ -1,3 +1,4 @@
+import ./helpers { read_survey }
 import ./report
 
 // At nside 1 there are twelve cells, and four of them are on the equator, 90 degrees apart.
@@ -12,9 +13,8 @@ const equator = `
   `
 
 fn summarize_rows(plan_text: Str, rows: Str) -> Summary {
-  promised = plan.parse(plan_text)
-  var logged = Exposures.new()
-  logged.add_log("id,time,ra,dec,rotation,filter,status,depth\n{rows}", promised.filters)
+  log = "id,time,ra,dec,rotation,filter,status,depth\n{rows}"
+  (promised, logged) = read_survey(plan_text, [log])
   summarize(promised, camera.parse("x,y,width,height,status\n0,0,1,1,live"), logged)
 }
 
