@@ -1,35 +1,45 @@
 // These tests run the real main on a simulated machine.
 import server/scenarios { CommandResult, run_command, start_command, write_file }
-import ./helpers { candidates_header, log_header, unversioned_log_header }
+import ./end_to_end/runner { refused }
+import ./end_to_end/samples { deep_row }
+import ./helpers { candidates_header, log_header }
 
 const survey_text: Str = embed "../example/survey.json"
 const camera_text: Str = embed "../example/camera.csv"
 const log_text: Str = embed "../example/exposures.csv"
 const report_text: Str = embed "../example/report.txt"
 
-const inputs = "--survey survey.json --camera camera.csv"
+pub const survey_and_camera = "--survey survey.json --camera camera.csv"
+
+// Runs the scene on a new machine that has just these files, each given by its name and its text.
+pub fn with_files(files: [(Text, Text)], scene: fn()) {
+  on_disk = files.map(((name, text)) => (name[..], text.bytes))
+  scenarios.run(main, autostart: false, files: on_disk, scene)
+}
 
 fn with_example(scene: fn()) {
-  files = [("survey.json", survey_text), ("camera.csv", camera_text), ("log.csv", log_text)]
-  scenarios.run(main, autostart: false, files: files.map(x => (x.0, x.1.bytes)), scene)
+  with_files(
+    [("survey.json", survey_text), ("camera.csv", camera_text), ("log.csv", log_text)],
+    scene,
+  )
 }
 
 test "the example's report" with scenarios {
   with_example(() => {
-    expect run_command("{inputs} log.csv") == CommandResult { stdout: report_text }
+    expect run_command("{survey_and_camera} log.csv") == CommandResult { stdout: report_text }
   })
 }
 
 test "a log that's given twice changes only the number of copies" with scenarios {
   with_example(() => {
-    expect run_command("{inputs} log.csv log.csv")
+    expect run_command("{survey_and_camera} log.csv log.csv")
       == CommandResult { stdout: report_text.replace("1 extra", "19 extra") }
   })
 }
 
 test "the report as JSON" with scenarios {
   with_example(() => {
-    found = json.decode_strict<Summary>(run_command("{inputs} --json log.csv").stdout)
+    found = json.decode_strict<Summary>(run_command("{survey_and_camera} --json log.csv").stdout)
     expect report.render(found) == report_text
   })
 }
@@ -37,20 +47,20 @@ test "the report as JSON" with scenarios {
 test "bad input gives a reason and no report" with scenarios {
   with_example(() => {
     write_file("bad.csv", log_text.replace("359.7", "400"))
-    expect run_command("{inputs} log.csv bad.csv") == CommandResult {
+    expect run_command("{survey_and_camera} log.csv bad.csv") == CommandResult {
       exit_code: 1,
       stderr: "skydepth: bad.csv: ra: must be from 0 to 360 degrees, on line 5\n",
     }
 
-    expect run_command("{inputs} missing.csv")
+    expect run_command("{survey_and_camera} missing.csv")
       == CommandResult { exit_code: 1, stderr: "skydepth: missing.csv: no such file or folder\n" }
-    expect run_command(inputs).exit_code == 2
+    expect run_command(survey_and_camera).exit_code == 2
   })
 }
 
 test "a reader that goes away ends the tool with 141" with scenarios {
   with_example(() => {
-    process = start_command("{inputs} log.csv")
+    process = start_command("{survey_and_camera} log.csv")
     process.close_output()
     expect process.wait_for_exit(1m) == 141
   })
@@ -65,7 +75,7 @@ test "the rows may be spread over any number of logs, in any order" with scenari
       names.add(" {at}.csv")
     }
 
-    expect run_command("{inputs}{names}") == CommandResult { stdout: report_text }
+    expect run_command("{survey_and_camera}{names}") == CommandResult { stdout: report_text }
   })
 }
 
@@ -90,119 +100,11 @@ fn run_on(survey: Str, layout: Str, logs: [Text], options: Str = "") -> CommandR
     names.add(" log{at + 1}.csv")
   }
 
-  run_command("{inputs} {options}{names}")
-}
-
-fn refused(message: Str) -> CommandResult {
-  CommandResult { exit_code: 1, stderr: "skydepth: {message}\n" }
-}
-
-const renamed_copy = "exposures 101 and 101_v2 have the same time and filter, but copies of an "
-  + "exposure must share one id"
-
-test "a copy under a new id is refused, and not counted twice" with scenarios {
-  log = log_header + """
-    101,1,2026-02-01T03:00:00Z,10,0,0,g,accepted,24,1
-    101_v2,2,2026-02-01T03:00:00Z,10,0,0,g,accepted,24,1
-    """
-  with_example(() => {
-    expect run_on(circle, one_sensor, [log]) == refused("log1.csv: {renamed_copy}, on line 3")
-  })
-}
-
-test "a renamed copy is refused whatever its log, zone, pointing and status" with scenarios {
-  first = log_header + "101,1,2026-02-01T03:00:00Z,10,0,0,g,accepted,24.5,1\n"
-  second = log_header + "101_v2,2,2026-01-31T23:00:00-04:00,10.0002,0,0,g,rejected,,\n"
-  with_example(() => {
-    expect run_on(circle, one_sensor, [first, second])
-      == refused("log2.csv: {renamed_copy}, on line 2")
-  })
-}
-
-const finished_circle = """
-  S
-  Finished:  12.43 deg² of 12.43 deg² (100.0%)
-  Cells:     237 of 237, at HEALPix nside 256
-  Exposures: 1 counted, 0 rejected or below the cuts
-  Copies:    1 extra, not counted again
-
-  Filter   Depth  Nights  Meets both   Share
-  g       24.300       1  12.43 deg²  100.0%
-
-  Season  Exposures  Newly finished    Finished   Share
-  A               1      12.43 deg²  12.43 deg²  100.0%
-
-  Every region is finished.
-
-  """
-
-const deep_row = "101,1,2026-02-01T03:00:00Z,10,0,0,g,accepted,24.5,1"
-
-test "a column is read whatever the case of its name" with scenarios {
-  layout = "{each("x,y,width,height,status", "X,Y,Width,Height,Status")},Dead_Since\n"
-    + "0,0,6,6,dead,2026-06-01\n"
-  log = """
-    {each("id,Version,time,ra,dec", "ID,Version,time,RA,Dec")},rotation,filter,status,depth,Seeing,b,B
-    101,1,2026-02-01T03:00:00Z,10,0,0,g,rejected,,,1,2
-    101,2,2026-02-01T03:00:00Z,10,0,0,g,accepted,24.5,1,1,2
-    """
-  with_example(() => {
-    expect run_on(circle, layout, [log]) == CommandResult { stdout: finished_circle }
-  })
-}
-
-test "two names for one column are refused" with scenarios {
-  log = log_header.replace("\n", ",DEPTH\n") + "{deep_row},22\n"
-  with_example(() => {
-    expect run_on(circle, one_sensor, [log])
-      == refused("log1.csv: the header has two columns named depth")
-  })
-}
-
-test "a log with no seeing column is refused where the survey cuts on seeing" with scenarios {
-  log = log_header.replace("seeing", "fwhm") + deep_row
-  with_example(() => {
-    expect run_on(circle, one_sensor, [log]) == refused(
-      "log1.csv: the header has no column named seeing, which filter g's max_seeing needs, on line 2"
-    )
-  })
+  run_command("{survey_and_camera} {options}{names}")
 }
 
 fn circle_with_r() -> Text {
   circle.replace("1.5}", `1.5}, {"name": "r", "depth": 24, "nights": 1}`)
-}
-
-test "a seeing may be blank, or its column left out where no cut needs it" with scenarios {
-  first = log_header + """
-    101,1,2026-02-01T03:00:00Z,10,0,0,g,accepted,24,1
-    102,1,2026-02-01T03:00:01Z,10,0,0,g,accepted,24,1
-    104,1,2026-02-02T03:00:00Z,10,0,0,g,accepted,24,
-    """
-  second = """
-    id,time,ra,dec,rotation,filter,status,depth
-    103,2026-02-01T03:00:00Z,10,0,0,r,accepted,24
-    105,2026-02-03T03:00:00Z,10,0,0,g,rejected,
-    """
-  stdout = """
-    S
-    Finished:  12.43 deg² of 12.43 deg² (100.0%)
-    Cells:     237 of 237, at HEALPix nside 256
-    Exposures: 3 counted, 2 rejected or below the cuts
-    Copies:    0 extra, not counted again
-
-    Filter   Depth  Nights  Meets both   Share
-    g       24.300       1  12.43 deg²  100.0%
-    r       24.000       1  12.43 deg²  100.0%
-
-    Season  Exposures  Newly finished    Finished   Share
-    A               3      12.43 deg²  12.43 deg²  100.0%
-
-    Every region is finished.
-
-    """
-  with_example(() => {
-    expect run_on(circle_with_r(), one_sensor, [first, second]) == CommandResult { stdout }
-  })
 }
 
 test "a mask lies across a gap, from the noon that starts its night" with scenarios {
@@ -307,8 +209,8 @@ fn forecast_for(
   write_file("camera.csv", layout)
   write_file("log.csv", log_header + logged)
   write_file("candidates.csv", candidates)
-  without = run_command("{inputs} {format} log.csv").stdout
-  found = run_command("{inputs} {format} {planning} --picks {picks} log.csv")
+  without = run_command("{survey_and_camera} {format} log.csv").stdout
+  found = run_command("{survey_and_camera} {format} {planning} --picks {picks} log.csv")
   expect (found.exit_code, found.stderr) == (0, "")
   found.stdout.strip_prefix(without.trim_suffix("}\n")) else panic("the report changed")
 }
@@ -433,13 +335,13 @@ test "there's a forecast even with no picks, or no candidates" with scenarios {
 test "a candidate's id can't be repeated, even by one that would be set aside" with scenarios {
   with_example(() => {
     write_file("candidates.csv", candidates_header + "field7,10,0,0,g,24,1\nfield7,11,0,0,z,24,1")
-    expect run_command("{inputs} {planning} --picks 5 log.csv")
+    expect run_command("{survey_and_camera} {planning} --picks 5 log.csv")
       == refused("candidates.csv: two candidates have the id field7, on line 3")
   })
 }
 
 test "a night before the first season is refused" with scenarios {
-  command = "{inputs} --candidates candidates.csv --picks 1 log.csv --night"
+  command = "{survey_and_camera} --candidates candidates.csv --picks 1 log.csv --night"
   with_example(() => {
     write_file("candidates.csv", candidates_header)
     expect run_command("{command} 2025-07-31")
@@ -464,7 +366,7 @@ test "planning needs all three of its options, with a real date and a count from
   )
   with_example(() => {
     write_file("candidates.csv", candidates_header)
-    found = run_command("{inputs} {options} log.csv")
+    found = run_command("{survey_and_camera} {options} log.csv")
     expect (found.exit_code, found.stdout) == (2, "")
   })
 }
@@ -665,105 +567,6 @@ fn small_circle_in(filters: Str) -> Text {
 
 const small_sensor = camera_header + "0,0,2,2,live,\n"
 
-test "a rejection with no version is refused if the exposure was reprocessed" with scenarios {
-  accepted = log_header + "e77,2,2026-03-01T23:00:00Z,10,0,0,g,accepted,25,1\n"
-  rejected = unversioned_log_header + "e77,2026-03-01T23:00:00Z,10,0,0,g,rejected,,\n"
-  logs = each([accepted, rejected], [rejected, accepted])
-  with_example(() => {
-    expect run_on(small_circle_in(g_alone), small_sensor, logs) == refused(
-      "a log with no version column rejects exposure e77, which has an accepted version above 1, "
-        + "so the rejection needs a version"
-    )
-  })
-}
-
-test "otherwise, a log with no version column has version 1" with scenarios {
-  first = unversioned_log_header + """
-    e1,2026-03-01T23:00:00Z,10,0,0,g,rejected,,
-    e2,2026-03-01T23:05:00Z,10,0,0,g,accepted,25,1
-    e3,2026-03-01T23:10:00Z,10,0,0,g,rejected,,
-    """
-  second = log_header + """
-    e1,1,2026-03-01T23:00:00Z,10,0,0,g,accepted,25,1
-    e2,1,2026-03-01T23:05:00Z,10,0,0,g,rejected,,
-    e2,2,2026-03-01T23:05:00Z,10,0,0,g,accepted,24,1
-    e3,2,2026-03-01T23:10:00Z,10,0,0,g,rejected,,
-    """
-  stdout = """
-    S
-    Finished:  0.000 deg² of 0.790 deg² (0.0%)
-    Cells:     0 of 241, at HEALPix nside 1024
-    Exposures: 1 counted, 2 rejected or below the cuts
-    Copies:    4 extra, not counted again
-
-    Filter   Depth  Nights  Meets both  Share
-    g       24.300       1  0.000 deg²   0.0%
-
-    Season  Exposures  Newly finished    Finished  Share
-    A               1      0.000 deg²  0.000 deg²   0.0%
-
-    Unfinished regions, with the most area left first
-    1. F: 0.790 deg² left of 0.790 deg² (0.0% finished)
-       g falls short on 0.790 deg²
-         0.790 deg² is too shallow, by 0.300 mag on average and 0.300 at worst
-
-    """
-  with_example(() => {
-    expect run_on(small_circle_in(g_alone), small_sensor, [first, second])
-      == CommandResult { stdout }
-  })
-}
-
-test "a row that's commented out is refused, and not counted" with scenarios {
-  log = log_header + """
-    1,1,2026-03-01T23:00:00Z,10,0,0,g,accepted,23,1
-    #2,1,2026-03-01T23:05:00Z,10,0,0,g,accepted,25,1
-    """
-  with_example(() => {
-    expect run_on(small_circle_in(g_alone), small_sensor, [log])
-      == refused("log1.csv: comments aren't supported, on line 3")
-  })
-}
-
-test "a sensor or a candidate that's commented out is refused too" with scenarios {
-  with_example(() => {
-    write_file("candidates.csv", candidates_header + " \t#a,10,0,0,g,24,1\n")
-    expect run_command("{inputs} {planning} --picks 1 log.csv")
-      == refused("candidates.csv: comments aren't supported, on line 2")
-    expect run_on(circle, "name,{camera_header}#a,0,0,6,6,live,\n", [log_header])
-      == refused("camera.csv: comments aren't supported, on line 2")
-  })
-}
-
-test "a # is still allowed in a header, in quotes and later in a row" with scenarios {
-  layout = "#,x,y,width,height,status\n\"#1\",0,0,2,2,live\n"
-  log = """
-    id,version,time,ra,dec,rotation,filter,status,depth,seeing,note
-    "#1",1,2026-03-01T23:00:00Z,10,0,0,g,accepted,24,1,"thin cloud
-    # then clear"
-    e#2,1,2026-03-01T23:05:00Z,10,0,0,g,accepted,24,1,#2 of 2
-    """
-  stdout = """
-    S
-    Finished:  0.790 deg² of 0.790 deg² (100.0%)
-    Cells:     241 of 241, at HEALPix nside 1024
-    Exposures: 2 counted, 0 rejected or below the cuts
-    Copies:    0 extra, not counted again
-
-    Filter   Depth  Nights  Meets both   Share
-    g       24.300       1  0.790 deg²  100.0%
-
-    Season  Exposures  Newly finished    Finished   Share
-    A               2      0.790 deg²  0.790 deg²  100.0%
-
-    Every region is finished.
-
-    """
-  with_example(() => {
-    expect run_on(small_circle_in(g_alone), layout, [log]) == CommandResult { stdout }
-  })
-}
-
 test "a night's only place goes to the deepest candidate, and no pick is wasted" with scenarios {
   survey = small_circle_in(g_alone.replace("}", `, "max_per_night": 1}`))
   candidates = candidates_header + "a,10,0,0,g,23,1\nb,10,0,0,g,23.5,1\nc,10,0,0,g,24,1\n"
@@ -816,7 +619,7 @@ test "an option that's given twice is a bad command line, even with the same val
   with_example(() => {
     write_file("candidates.csv", candidates_header + "a,10,0,0,g,25,1\n")
     write_file("more.csv", candidates_header + "b,10,0,0,g,23,1\n")
-    found = run_command("{inputs} --json {planning} --picks 3 log.csv {again}")
+    found = run_command("{survey_and_camera} --json {planning} --picks 3 log.csv {again}")
     expect (found.exit_code, found.stdout) == (2, "")
     expect found.stderr.contains("{name} was given twice")
   })
@@ -825,8 +628,8 @@ test "an option that's given twice is a bad command line, even with the same val
 test "a log that's named like an option doesn't repeat it" with scenarios {
   with_example(() => {
     write_file("--json", log_text)
-    found = run_command("{inputs} --json -- --json")
-    expect found.exit_code == 0 and found == run_command("{inputs} --json log.csv")
+    found = run_command("{survey_and_camera} --json -- --json")
+    expect found.exit_code == 0 and found == run_command("{survey_and_camera} --json log.csv")
   })
 }
 
