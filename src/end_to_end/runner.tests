@@ -32,6 +32,16 @@ pub fn planning(picks: Int = 5, night: Str = "2026-03-01") -> Text {
   "--candidates candidates.csv --night {night} --picks {picks}"
 }
 
+// What planning the night of 2026-03-01 adds to the report, which must be otherwise unchanged.
+pub fn Inputs.forecast(self, picks: Int = 5, format: Str = "") -> Text {
+  without = @run(format).stdout
+  found = @run("{format} {planning(picks)}")
+  expect (found.exit_code, found.stderr) == (0, "")
+
+  // In JSON, the forecast comes before the report's closing brace.
+  found.stdout.strip_prefix(without.trim_suffix("}\n")) else panic("the report changed")
+}
+
 pub fn refused(message: Str) -> CommandResult {
   CommandResult { exit_code: 1, stderr: "skydepth: {message}\n" }
 }
