@@ -2,7 +2,7 @@
 // output, the exit codes and the command line. end_to_end/ has a file for each other topic.
 import server/scenarios { CommandResult, run_command, start_command, write_file }
 import ./end_to_end/runner { planning }
-import ./helpers { candidates_header, log_header }
+import ./helpers { candidates_header }
 
 const survey_text: Str = embed "../example/survey.json"
 const camera_text: Str = embed "../example/camera.csv"
@@ -116,6 +116,14 @@ test "an option that's given twice is a bad command line, even with the same val
     found = run_command("{survey_and_camera} --json {planning(picks: 3)} log.csv {again}")
     expect (found.exit_code, found.stdout) == (2, "")
     expect found.stderr.contains("{name} was given twice")
+  })
+}
+
+test "a flag that's given twice is refused with no plan too" with scenarios {
+  with_example(() => {
+    found = run_command("{survey_and_camera} --json --json log.csv")
+    expect (found.exit_code, found.stdout) == (2, "")
+    expect found.stderr.contains("--json was given twice")
   })
 }
 

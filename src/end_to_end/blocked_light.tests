@@ -1,7 +1,7 @@
 // The light that masks and dead rectangles block.
 import server/scenarios { CommandResult }
 import ../helpers { log_header }
-import ./runner { Inputs }
+import ./runner { Inputs, refused }
 import ./samples { Survey, camera_header, deep_row, g, r, small_field, small_sensor, wide_field }
 
 // Two sensors with a gap between them, which both outlive the exposures.
@@ -104,4 +104,35 @@ test "a dead strip may be far wider than the camera" with scenarios {
     """
   inputs = Inputs { survey: small_field, camera, logs: [log] }
   expect inputs.run() == CommandResult { stdout }
+}
+
+test "a dated patch may hang off a sensor only inside an undated dead strip" with scenarios {
+  patch = "1,0.3,0.5,0.2,dead,2026-06-01\n"
+  (long_strip, short_strip) = ("0,0.3,4,0.4,dead,\n", "0,0.3,2,0.4,dead,\n")
+  stdout = """
+    S
+    Finished:  2.83 deg² of 12.43 deg² (22.7%)
+    Cells:     54 of 237, at HEALPix nside 256
+    Exposures: 1 counted, 0 rejected or below the cuts
+    Copies:    0 extra, not counted again
+
+    Filter   Depth  Nights  Meets both  Share
+    g       24.300       1   2.83 deg²  22.7%
+
+    Season  Exposures  Newly finished   Finished  Share
+    A               1       2.83 deg²  2.83 deg²  22.7%
+
+    Unfinished regions, with the most area left first
+    1. F: 9.60 deg² left of 12.43 deg² (22.7% finished)
+       g falls short on 9.60 deg²
+         9.60 deg² has no usable exposure
+
+    """
+  camera = small_sensor + long_strip + patch
+  inputs = Inputs { survey: wide_field, camera, logs: [log_header + deep_row] }
+  expect inputs.run() == CommandResult { stdout }
+  expect Inputs { ..inputs, camera: small_sensor + short_strip + patch }.run() == refused(
+    "camera.csv: the rectangle at x 1, y 0.3 has a dead_since date, so it must lie within one "
+      + "sensor or clear of the others, or else have the status mask"
+  )
 }

@@ -1,10 +1,10 @@
 // A filter's max_per_night, in the report and then in the picks.
 import server/scenarios { CommandResult }
 import ../helpers { candidates_header, log_header }
-import ./runner { Inputs, refused }
+import ./runner { Inputs, planning, refused }
 import ./samples {
-  Filter, Season, Survey, camera_header, first_season, g, small_field, small_sensor, wide_field,
-  wide_sensor,
+  Filter, Season, Survey, camera_header, first_season, g, on_equator, small_field, small_sensor,
+  wide_field, wide_sensor,
 }
 
 // It takes three exposures of depth 24, which is one more than a night can give.
@@ -206,4 +206,40 @@ test "a night's only place goes to the deepest candidate, and no pick is wasted"
     Forecast:  0.000 deg² of 0.790 deg² (0.0%)
 
     """
+}
+
+test "a plan across right ascension 0 shares its night with the log, cell by cell" with scenarios {
+  survey = Survey {
+    nside: 256,
+    filters: [Filter { ..g, nights: 2, max_per_night: 1 }],
+    seasons: [first_season, Season { name: "B", starts: "2026-07-01" }],
+    regions: [on_equator("Wrap", ra_from: 357.0, ra_to: 3.0)],
+  }
+
+  camera = camera_header + "0,0,3,3,live,\n"
+  log = log_header + """
+    1,1,2026-02-01T23:00:00Z,359.03,0,0,g,accepted,24,1
+    2,1,2026-02-01T23:05:00Z,1.03,0,0,g,accepted,24,1
+    3,1,2026-08-01T23:00:00Z,358.03,0,0,g,accepted,24,1
+    4,1,2026-08-01T23:05:00Z,2.03,0,0,g,accepted,23,1
+    """
+  candidates = """
+    id,ra,dec,rotation,filter,depth,status
+    p,0.53,0,0,g,24,rejected
+    q,2.53,0,0,g,24,accepted
+    r,2.53,0,0,g,23.5,accepted
+    """
+  stdout = `{"survey":"S","nside":256,"cell_area":0.052455852825697924,"promised":228,`
+    + `"finished":78,"exposures":{"counted":4,"unusable":0,"in_other_filters":{},`
+    + `"extra_copies":0},"filters":[{"name":"g","depth":24.3,"nights":2,"met":78}],`
+    + `"seasons":[{"name":"A","exposures":2,"newly_finished":0,"finished":0},{"name":"B",`
+    + `"exposures":2,"newly_finished":78,"finished":78}],"regions":[{"name":"Wrap",`
+    + `"promised":228,"unfinished":150,"lacks":[{"filter":"g","short":150,"unobserved":0,`
+    + `"too_shallow":150,"mean_shortfall":0.395,"worst_shortfall":1.3,"too_few_nights":79,`
+    + `"most_nights_missing":1}]}],"forecast":{"night":"2026-08-01","offered":3,`
+    + `"set_aside":0,"picks":[{"id":"p","filter":"g","finishes":91,"meets":91,"helps":91},`
+    + `{"id":"q","filter":"g","finishes":19,"meets":19,"helps":39}],"finished":188}}`
+    + "\n"
+  inputs = Inputs { survey, camera, logs: [log], candidates }
+  expect inputs.run("--json " + planning(picks: 3, night: "2026-08-01")) == CommandResult { stdout }
 }

@@ -2,7 +2,46 @@
 import server/scenarios { CommandResult }
 import ../helpers { log_header, unversioned_log_header }
 import ./runner { Inputs, refused }
-import ./samples { small_field, small_sensor, wide_field, wide_sensor }
+import ./samples { Survey, circle, g, small_field, small_sensor, wide_field, wide_sensor }
+
+test "a poorer copy lowers the depth only once the deeper one is rejected" with scenarios {
+  regions = [
+    circle("Kept", ra: 10.0, dec: 0.0, radius: 1.0),
+    circle("Corrected", ra: 30.0, dec: 0.0, radius: 1.0),
+  ]
+  survey = Survey { nside: 256, filters: [g], regions }
+  log = log_header + """
+    a,1,2026-02-01T23:00:00Z,10,0,0,g,accepted,24.5,1
+    a,2,2026-02-01T23:00:00Z,10,0,0,g,accepted,24,1
+    b,1,2026-02-01T23:10:00Z,30,0,0,g,accepted,24.5,1
+    b,1,2026-02-01T23:10:00Z,30,0,0,g,rejected,,
+    b,2,2026-02-01T23:10:00Z,30,0,0,g,accepted,24,1
+    old,1,2025-06-01T23:00:00Z,30,0,0,g,rejected,99,-1
+    """
+  stdout = """
+    S
+    Finished:  3.20 deg² of 6.45 deg² (49.5%)
+    Cells:     61 of 123, at HEALPix nside 256
+    Exposures: 2 counted, 1 rejected or below the cuts
+    Copies:    3 extra, not counted again
+
+    Filter   Depth  Nights  Meets both  Share
+    g       24.300       1   3.20 deg²  49.5%
+
+    Season  Exposures  Newly finished   Finished  Share
+    A               2       3.20 deg²  3.20 deg²  49.5%
+
+    Unfinished regions, with the most area left first
+    1. Corrected: 3.25 deg² left of 3.25 deg² (0.0% finished)
+       g falls short on 3.25 deg²
+         3.25 deg² is too shallow, by 0.300 mag on average and 0.300 at worst
+
+    Finished regions: Kept
+
+    """
+  inputs = Inputs { survey, camera: wide_sensor, logs: [log] }
+  expect inputs.run() == CommandResult { stdout }
+}
 
 const renamed_copy = "exposures 101 and 101_v2 have the same time and filter, but copies of an "
   + "exposure must share one id"

@@ -26,12 +26,18 @@ pub data Filter {
 pub data Season { name: Text, starts: Text }
 pub data Region { name: Text, shapes: List<Shape> }
 pub data Circle { ra: F64, dec: F64, radius: F64 }
-pub type Shape = | circle(Circle)
+pub data Box { ra_from: F64, ra_to: F64, dec_from: F64, dec_to: F64 }
+pub type Shape = circle(Circle) | box(Box)
 
 pub Shape is Json { tag = :member("type") }
 
 pub fn circle(name: Str, ra: F64, dec: F64, radius: F64) -> Region {
   Region { name, shapes: [:circle(Circle { ra, dec, radius })] }
+}
+
+// A box that reaches one degree north and south.
+pub fn on_equator(name: Str, ra_from: F64, ra_to: F64) -> Region {
+  Region { name, shapes: [:box(Box { ra_from, ra_to, dec_from: -1.0, dec_to: 1.0 })] }
 }
 
 pub const g = Filter { name: "g", depth: 24.3, nights: 1 }
@@ -51,6 +57,9 @@ pub const small_field = Survey {
   filters: [g],
   regions: [circle("F", ra: 10.0, dec: 0.0, radius: 0.5)],
 }
+
+// This holds no cell of wide_field's grid.
+pub const speck = circle("Speck", ra: 50.0, dec: 5.0, radius: 0.01)
 
 pub const camera_header = "x,y,width,height,status,dead_since\n"
 
