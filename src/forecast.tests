@@ -3,6 +3,7 @@ import random
 import ./helpers { read_survey }
 import ./model { Row, Survey }
 import ./random_surveys as surveys { Site }
+import ./summary
 
 data Scenario { survey: Survey, night: Int, candidates: List<Row>, max_picks: Int }
 
@@ -38,8 +39,7 @@ fn Scenario.run(self) -> Forecast {
   // A log's other columns are ignored in a file of candidates.
   date = time.Date.from_day_number(@night)
   request = parse_request(surveys.log_text(@candidates), promised, date, @max_picks)
-  bands = selection.select(logged, promised).bands
-  make(request, promised, layout, bands, surveys.run(@survey).finished)
+  summary.summarize(promised, layout, logged, request).forecast else panic("one was requested")
 }
 
 test "the picks match the slow model" {

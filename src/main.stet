@@ -12,7 +12,6 @@ import ./input { Invalid }
 import ./nights
 import ./plan { Plan }
 import ./report
-import ./selection
 import ./summary { Summary }
 
 // Reports how much of a sky survey has reached its required depth in every filter, and ranks the
@@ -70,13 +69,7 @@ fn summarize_files(options: Options) -> Summary {
   request = load_request(options, promised)
   var logged = Exposures.new()
   for log in options.logs { load(log, text => logged.add_log(text, promised.filters)) }
-  var found = summary.summarize(promised, layout, logged)
-  if request is some(wanted) {
-    bands = selection.select(logged, promised).bands
-    found.forecast = forecast.make(wanted, promised, layout, bands, found.finished)
-  }
-
-  found
+  summary.summarize(promised, layout, logged, request)
 }
 
 fn main() -> u8 {

@@ -5,7 +5,7 @@ import ./census
 import ./coverage
 import ./depth
 import ./exposures { Exposures }
-import ./forecast { Forecast }
+import ./forecast { Forecast, Request }
 import ./grid
 import ./input { Invalid }
 import ./plan { Plan }
@@ -64,7 +64,13 @@ spec fn shown_short(filter: Str, lacks: [FilterLack]) -> Int {
   lacks.sum(lack => if lack.filter == filter { lack.short } else { 0 })
 }
 
-pub fn summarize(plan: Plan, camera: Camera, exposures: Exposures) -> Summary {
+// With a request, it also plans that night.
+pub fn summarize(
+  plan: Plan,
+  camera: Camera,
+  exposures: Exposures,
+  request: Request? = none,
+) -> Summary {
   proved require plan.is_valid()
   spec survey = census.Survey { plan, camera, exposures: exposures.by_id.values() }
   spec is_sound = survey.has_sound_geometry(camera.field_radius())
@@ -138,16 +144,18 @@ pub fn summarize(plan: Plan, camera: Camera, exposures: Exposures) -> Summary {
     regions.push(region_progress(region.name, counted, plan))
   }
 
+  finished = found.whole.finished()
   Summary {
     survey: plan.name,
     nside: plan.nside,
     cell_area: grid.cell_area(plan.nside),
     promised: found.whole.cells,
-    finished: found.whole.finished(),
+    finished,
     exposures: exposure_counts(selected.counts),
     filters: filter_progress(plan, found.whole),
     seasons: season_progress(plan, found.whole, selected.counts),
     regions: ranked(regions),
+    forecast: request.map(wanted => forecast.make(wanted, plan, camera, selected.bands, finished)),
   }
 }
 
