@@ -1,8 +1,4 @@
-// Lays the frames onto the grid, and tallies every promised cell.
-//
-// It works down from HEALPix's twelve faces, splitting each tile in four and keeping only the
-// frames and shapes that may reach it. So no map of the sky is ever held, unpromised sky costs
-// almost nothing, and neither the poles nor right ascension 0 is a special case.
+// Lays the frames onto the grid, and tallies every promised cell. It reaches them by walk.stet.
 part proofs/coverage
 
 import parallel
@@ -11,14 +7,11 @@ import ./census { Scope, Survey }
 import ./exposures { Exposures }
 import ./grid { Tile }
 import ./plan { Plan }
-import ./regions { Shape }
 import ./selection
-import ./sky { Position, Vector }
+import ./sky { Vector }
 import ./stacking { Band, Frame }
 import ./tally { Figure, Outcome, Tally }
-
-// A tile that's this many cells across is measured a cell at a time.
-pub const smallest_tile = 8
+import ./walk { Patch }
 
 pub data Coverage {
   whole: Tally,                // A cell that's in several regions is counted here once.
@@ -88,42 +81,6 @@ fn Coverage.merge(edit self, other: Coverage, plan: Plan) {
   }
 }
 
-// The shapes of one region that may reach a tile, with that region's position in the plan.
-pub type Patch { region: Int, shapes: List<Shape> }
-
-pub fn all_patches(plan: Plan) -> List<Patch> {
-  List.filled_by(plan.regions.size, at => Patch { region: at, shapes: plan.regions[at].shapes })
-}
-
-pub fn Patch.contains(self, position: Position) -> Bool {
-  @shapes.any(shape => shape.contains(position))
-}
-
-pub fn patches_near(tile: Tile, patches: [Patch]) -> List<Patch> {
-  claim every cell: Tile {
-    if tile.holds(cell) { keeps_regions(cell, patches, result) }
-  }
-
-  (center, distance) = (tile.center(), tile.radius().to_degrees())
-  var near = List<Patch>()
-  for done, patch in patches {
-    invariant every cell: Tile {
-      if tile.holds(cell) { keeps_regions(cell, patches[..done], near) }
-    }
-
-    shapes = patch.shapes.filter(shape => shape.may_be_near(center, distance))
-    if not shapes.is_empty() { near.push(Patch { region: patch.region, shapes }) }
-  }
-
-  near
-}
-
-fn regions_at(position: Position, patches: [Patch]) -> List<Int> {
-  claim every at: Int { result.count_of(at) == count_holding(position, at, patches) }
-
-  patches.filter_map(patch => if patch.contains(position) { patch.region } else { none })
-}
-
 // What stays the same from tile to tile.
 type Sweep { plan: read Plan, camera: read Camera, field_radius: F64, logged: ProofOnly<Exposures> }
 
@@ -146,7 +103,7 @@ pub fn measure(
 
   sweep = Sweep { plan, camera, field_radius: camera.field_radius(), logged }
   faces = grid.faces()
-  patches = all_patches(plan)
+  patches = walk.all_patches(plan)
   proof sweep.starts_ready(faces, patches, bands)
   proof sweep.faces_add_up(faces)
   sweep.measure_tiles(faces, patches, bands)
@@ -182,14 +139,7 @@ fn Sweep.measure_tiles(self, tiles: [Tile], patches: [Patch], bands: [Band]) -> 
   total
 }
 
-// Whether halving the tile's sides again and again ends at single cells.
-fn Sweep.can_halve(self, tile: Tile) -> Bool {
-  across = @plan.nside / tile.nside
-  @plan.nside % tile.nside == 0 and (across & (across - 1)) == 0
-}
-
 fn Sweep.measure_tile(self, tile: Tile, patches: [Patch], bands: [Band]) -> Coverage {
-  require @can_halve(tile)
   claim if @is_ready_for(tile, patches, bands) {
     every scope: Scope {
       every figure: Figure {
@@ -198,8 +148,7 @@ fn Sweep.measure_tile(self, tile: Tile, patches: [Patch], bands: [Band]) -> Cove
     }
   }
 
-  center = tile.center()
-  near_patches = patches_near(tile, patches)
+  near_patches = walk.patches_near(tile, patches)
   prove if @is_ready_for(tile, patches, bands) {
     every cell in @cells() {
       if tile.holds(cell) { @has_patches_for(cell, near_patches) }
@@ -211,7 +160,8 @@ fn Sweep.measure_tile(self, tile: Tile, patches: [Patch], bands: [Band]) -> Cove
     return Coverage.empty(@plan)
   }
 
-  near_bands = bands.map(band => band.near(center.direction(), tile.radius() + @field_radius))
+  area = walk.search_area(tile, @field_radius)
+  near_bands = bands.map(band => band.within(area))
   prove every cell in @cells() {
     if @is_ready_for(tile, patches, bands) and tile.holds(cell) {
       @has_frames_for(cell.center().direction(), near_bands)
@@ -220,17 +170,16 @@ fn Sweep.measure_tile(self, tile: Tile, patches: [Patch], bands: [Band]) -> Cove
     @near_bands_keep_their_frames(tile, cell, bands, near_bands)
   }
 
-  cells_across = @plan.nside / tile.nside
-  if cells_across <= smallest_tile {
-    cells = tile.split(cells_across)
-    proof @parts_add_up(tile, cells)
-    proof @cells_count_themselves(cells)
-    @measure_cells(cells, near_patches, near_bands)
-  } else {
-    quarters = tile.split(2)
-    proof @halves_evenly(tile, quarters)
-    proof @parts_add_up(tile, quarters)
-    @measure_tiles(quarters, near_patches, near_bands)
+  match walk.split(tile, @plan.nside) {
+    :cells(cells) => {
+      proof @parts_add_up(tile, cells)
+      proof @cells_count_themselves(cells)
+      @measure_cells(cells, near_patches, near_bands)
+    }
+    :quarters(quarters) => {
+      proof @parts_add_up(tile, quarters)
+      @measure_tiles(quarters, near_patches, near_bands)
+    }
   }
 }
 
@@ -259,7 +208,7 @@ fn Sweep.measure_cells(self, cells: [Tile], patches: [Patch], bands: [Band]) -> 
     }
 
     center = cell.center()
-    promised_by = regions_at(center, patches)
+    promised_by = walk.regions_at(center, patches)
     prove if is_ready {
       every at: Int {
         promised_by.count_of(at) == Int(@survey().promises(:region(at), cell))

@@ -1,17 +1,16 @@
 // Finds the promised cells that each candidate could help, and what those cells need.
 //
-// It works down through the tiles as coverage.stet does, but also skips the sky that no candidate
-// reaches. Only the cells that can be helped are kept.
+// It reaches them by walk.stet, and also skips the sky that no candidate reaches. Only the cells
+// that can be helped are kept.
 import parallel
 import ./camera { Camera }
-import ./coverage { Patch }
 import ./grid { Tile }
 import ./needs { Cell, Need }
 import ./nights { Night }
 import ./picker { Offer }
 import ./plan { Plan }
-import ./sky
 import ./stacking { Band, Frame }
+import ./walk { Patch }
 
 // A candidate that isn't set aside. `filter` is a position in the plan.
 pub data Candidate { id: Text, filter: Int, frame: Frame }
@@ -35,7 +34,7 @@ pub fn find(
   }
 
   everyone = List.filled_by(candidates.size, at => at)
-  targets = search.in_tiles(grid.faces(), coverage.all_patches(plan), bands, everyone)
+  targets = search.in_tiles(grid.faces(), walk.all_patches(plan), bands, everyone)
 
   var cells = List<Cell>()
   var offers = candidates.map(one => Offer {
@@ -86,19 +85,17 @@ fn Search.in_tile(
   bands: [Band],
   nearby: [Int],
 ) -> List<Target> {
-  (center, reach) = (tile.center().direction(), tile.radius() + @field_radius)
-  nearer = nearby.filter(at => sky.are_within(@candidates[at].frame.axes.optical, center, reach))
+  area = walk.search_area(tile, @field_radius)
+  nearer = nearby.filter(at => @candidates[at].frame.points_into(area))
   if nearer.is_empty() { return [] }
 
-  near_patches = coverage.patches_near(tile, patches)
+  near_patches = walk.patches_near(tile, patches)
   if near_patches.is_empty() { return [] }
 
-  near_bands = bands.map(band => band.near(center, reach))
-  cells_across = @nside / tile.nside
-  if cells_across <= coverage.smallest_tile {
-    tile.split(cells_across).filter_map(cell => @at_cell(cell, near_patches, near_bands, nearer))
-  } else {
-    @in_tiles(tile.split(2), near_patches, near_bands, nearer)
+  near_bands = bands.map(band => band.within(area))
+  match walk.split(tile, @nside) {
+    :cells(cells) => cells.filter_map(cell => @at_cell(cell, near_patches, near_bands, nearer))
+    :quarters(quarters) => @in_tiles(quarters, near_patches, near_bands, nearer)
   }
 }
 

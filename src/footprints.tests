@@ -1,3 +1,4 @@
+import ./coverage
 import ./exposures { Exposures }
 import ./pointing { Pointing }
 import ./regions

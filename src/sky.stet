@@ -51,6 +51,11 @@ pub fn are_within(a: Vector, b: Vector, chord: F64) -> Bool {
   (a - b).length_squared() <= chord * chord
 }
 
+// The directions that are within a chord of a center.
+pub data Cap { center: Vector, chord: F64 }
+
+pub fn Cap.contains(self, direction: Vector) -> Bool { are_within(direction, @center, @chord) }
+
 test "right ascension 0 and 360 are the same place" {
   start = Position { ra: 0.0, dec: 20.0 }
   expect are_within(start.direction(), Position { ..start, ra: 360.0 }.direction(), 1e-12)

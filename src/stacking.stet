@@ -5,7 +5,7 @@ import ./camera { Camera }
 import ./depth { Weight }
 import ./nights { Limit, Night }
 import ./pointing { Axes }
-import ./sky { Vector }
+import ./sky { Cap, Vector }
 
 // An exposure that counts.
 pub data Frame { axes: Axes, night: Night, weight: Weight }
@@ -14,6 +14,8 @@ pub data Frame { axes: Axes, night: Night, weight: Weight }
 pub inline fn Frame.saw(self, direction: Vector, camera: Camera) -> Bool {
   @axes.project(direction) is some(point) and camera.records(point, @night)
 }
+
+pub fn Frame.points_into(self, area: Cap) -> Bool { area.contains(@axes.optical) }
 
 pub data Goal { weight: Weight, nights: Int, max_per_night: Limit? = none }
 
@@ -43,20 +45,15 @@ pub fn Band.new(goal: Goal, take frames: List<Frame>) -> Band {
   Band { goal, frames }
 }
 
-// Keeps just the frames that point within `chord` of a direction.
-pub fn Band.near(self, direction: Vector, chord: F64) -> Band {
+// Keeps just the frames that point into the area.
+pub fn Band.within(self, area: Cap) -> Band {
   claim result.goal == @goal
   claim every frame: Frame {
     result.frames.count_of(frame)
-      == if sky.are_within(frame.axes.optical, direction, chord) {
-        @frames.count_of(frame)
-      } else {
-        0
-      }
+      == if frame.points_into(area) { @frames.count_of(frame) } else { 0 }
   }
 
-  frames = @frames.filter(frame => sky.are_within(frame.axes.optical, direction, chord))
-  Band { goal: @goal, frames }
+  Band { goal: @goal, frames: @frames.filter(frame => frame.points_into(area)) }
 }
 
 // What one point has in one filter.

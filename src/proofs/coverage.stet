@@ -21,31 +21,10 @@ spec fn Sweep.has_frames_for(self, direction: Vector, bands: [Band]) -> Bool {
   }
 }
 
-// Whether no tile around the cell would drop a shape that holds it.
-spec fn Patch.is_found_at(self, cell: Tile) -> Bool {
-  every shape in @shapes {
-    every tile: Tile {
-      if tile.holds(cell) { census.is_shape_found(shape, tile, cell) }
-    }
-  }
-}
-
-spec fn count_holding(position: Position, region: Int, patches: [Patch]) -> Int {
-  patches.count(patch => patch.region == region and patch.contains(position))
-}
-
-// Whether the cell is in the same regions by `kept` as it is by `patches`.
-spec fn keeps_regions(cell: Tile, patches: [Patch], kept: [Patch]) -> Bool {
-  not (every patch in patches { patch.is_found_at(cell) })
-    or ((every patch in kept { patch.is_found_at(cell) }) and every at: Int {
-      count_holding(cell.center(), at, kept) == count_holding(cell.center(), at, patches)
-    })
-}
-
 // Whether the cell is in one patch of each region that promised it, and in no other.
 spec fn Sweep.has_patches_for(self, cell: Tile, patches: [Patch]) -> Bool {
   (every patch in patches { patch.is_found_at(cell) }) and every at: Int {
-    count_holding(cell.center(), at, patches) == Int(@survey().promises(:region(at), cell))
+    walk.count_holding(cell.center(), at, patches) == Int(@survey().promises(:region(at), cell))
   }
 }
 
@@ -57,21 +36,6 @@ spec fn Sweep.is_ready_for(self, tile: Tile, patches: [Patch], bands: [Band]) ->
       @has_patches_for(cell, patches) and @has_frames_for(cell.center().direction(), bands)
     }
   }
-}
-
-proof fn Sweep.halves_evenly(self, tile: Tile, quarters: [Tile]) {
-  require @can_halve(tile), @plan.nside / tile.nside > 1
-  require every quarter in quarters { quarter.nside == tile.nside * 2 }
-  claim @plan.nside % (tile.nside * 2) == 0
-  claim every quarter in quarters { @can_halve(quarter) }
-
-  spec across = @plan.nside / tile.nside
-  half_of_a_power_of_two(across)
-}
-
-proof fn half_of_a_power_of_two(number: plan.Resolution) {
-  require number > 1
-  claim number % 2 == 0 and ((number / 2) & (number / 2 - 1)) == 0 by bits
 }
 
 proof fn Sweep.starts_ready(self, faces: [Tile], patches: [Patch], bands: [Band]) {
