@@ -9,76 +9,78 @@ import ./sky { Microdegrees }
 // A place on the focal plane, measured from the optical axis.
 pub data Point { x: Microdegrees, y: Microdegrees }
 
-// A mask is a rectangle that never records light. It only blocks it, always if it has no date.
-pub type Health = live | dead | dead_since(Night) | mask(since: Night?)
+// `since` is the first night on which a rectangle blocks light. Without it, it always does.
+pub type Kind =
+  | live                 // A working sensor.
+  | dead(since: Night?)  // A sensor or a patch of one, which records light until it blocks it.
+  | mask(since: Night?)  // A cover, which never records light.
 
-// A sensor includes its low edges and not its high ones, so two that touch leave no crack.
-pub data Sensor { low: Point, high: Point, health: Health }
+// A rectangle includes its low edges and not its high ones, so two that touch leave no crack.
+pub data Rectangle { low: Point, high: Point, kind: Kind }
 
-fn Sensor.holds(self, point: Point) -> Bool {
+fn Rectangle.holds(self, point: Point) -> Bool {
   @low.x <= point.x < @high.x and @low.y <= point.y < @high.y
 }
 
-fn Sensor.is_mask(self) -> Bool { @health is :mask(_) }
+fn Rectangle.is_mask(self) -> Bool { @kind is :mask(_) }
 
 // Only these rectangles give the camera its size. The others may overhang it by any amount.
-fn Sensor.ever_records(self) -> Bool { @health is :live | :dead_since(_) }
+fn Rectangle.ever_records(self) -> Bool { @kind is :live | :dead(some(_)) }
 
-fn Sensor.blocks_on(self, night: Night) -> Bool {
-  match @health {
+fn Rectangle.blocks_on(self, night: Night) -> Bool {
+  match @kind {
     :live => false
-    :dead | :mask(none) => true
-    :dead_since(first_night) | :mask(some(first_night)) => night >= first_night
+    :dead(since) | :mask(since) => if since is some(first) { night >= first } else { true }
   }
 }
 
-// The farthest that the sensor gets from the optical axis along x, and along y.
-fn Sensor.extent(self) -> Point { Point { x: max(-@low.x, @high.x), y: max(-@low.y, @high.y) } }
+// The farthest that the rectangle gets from the optical axis along x, and along y.
+fn Rectangle.extent(self) -> Point { Point { x: max(-@low.x, @high.x), y: max(-@low.y, @high.y) } }
 
-spec fn Sensor.is_within(self, limit: Int) -> Bool {
+spec fn Rectangle.is_within(self, limit: Int) -> Bool {
   -limit <= @low.x and @high.x <= limit and -limit <= @low.y and @high.y <= limit
 }
 
-// To spare each lookup a search of every sensor, the focal plane is cut into square bins, and each
-// lists the sensors and masks that touch it. Nothing records past the bins.
+// To spare each lookup a search of every rectangle, the focal plane is cut into square bins, and
+// each lists the rectangles that touch it. Nothing records past the bins.
 const bins_across = 64
 
 pub type Camera {
-  pub readonly sensors: List<Sensor>,
+  pub readonly rectangles: List<Rectangle>,
   bin_width: Microdegrees,
-  bins: List<List<Sensor>>,
+  bins: List<List<Rectangle>>,
 }
   claim @bin_width > 0 and @bins.size == bins_across * bins_across
-  claim every sensor in @sensors {
-    not sensor.ever_records() or sensor.is_within(@bin_width * (bins_across / 2))
+  claim every rectangle in @rectangles {
+    not rectangle.ever_records() or rectangle.is_within(@bin_width * (bins_across / 2))
   }
   claim every listed in @bins {
-    every sensor in listed { @sensors.has(sensor) }
+    every rectangle in listed { @rectangles.has(rectangle) }
   }
   claim every bin, listed in @bins {
-    every sensor in @sensors {
-      if sensor.touches_bin(bin, @bin_width) { listed.has(sensor) }
+    every rectangle in @rectangles {
+      if rectangle.touches_bin(bin, @bin_width) { listed.has(rectangle) }
     }
   }
 
-pub fn Camera.new(take sensors: List<Sensor>) -> Camera {
-  claim result.sensors == old sensors
+pub fn Camera.new(take rectangles: List<Rectangle>) -> Camera {
+  claim result.rectangles == old rectangles
 
   var extent = 0
-  for sensor in sensors {
-    if not sensor.ever_records() { continue }
-    extent = max(extent, max(sensor.extent().x, sensor.extent().y))
+  for rectangle in rectangles {
+    if not rectangle.ever_records() { continue }
+    extent = max(extent, max(rectangle.extent().x, rectangle.extent().y))
   }
 
   bin_width = extent / (bins_across / 2) + 1
   bins = List.filled_by(bins_across * bins_across, bin => {
-    sensors.filter(sensor => sensor.touches_bin(bin, bin_width))
+    rectangles.filter(one => one.touches_bin(bin, bin_width))
   })
 
-  Camera { sensors, bin_width, bins }
+  Camera { rectangles, bin_width, bins }
 }
 
-fn Sensor.touches_bin(self, bin: Int, width: Microdegrees) -> Bool {
+fn Rectangle.touches_bin(self, bin: Int, width: Microdegrees) -> Bool {
   x = (bin % bins_across - bins_across / 2) * width
   y = (bin / bins_across - bins_across / 2) * width
   @low.x < x + width and x < @high.x and @low.y < y + width and y < @high.y
@@ -88,27 +90,27 @@ fn Sensor.touches_bin(self, bin: Int, width: Microdegrees) -> Bool {
 // one under it, which is how a layout describes a sensor that's only partly dead.
 pub fn Camera.records(self, point: Point, night: Night) -> Bool {
   claim result
-    == (@sensors.any(sensor => sensor.holds(point) and not sensor.is_mask())
-      and not @sensors.any(sensor => sensor.holds(point) and sensor.blocks_on(night)))
+    == (@rectangles.any(one => one.holds(point) and not one.is_mask())
+      and not @rectangles.any(one => one.holds(point) and one.blocks_on(night)))
 
   var is_on_sensor = false
-  near = @sensors_near(point)
-  for at, sensor in near {
+  near = @rectangles_near(point)
+  for at, rectangle in near {
     invariant is_on_sensor == near[..at].any(seen => seen.holds(point) and not seen.is_mask())
 
-    if not sensor.holds(point) { continue }
-    if sensor.blocks_on(night) { return false }
-    if not sensor.is_mask() { is_on_sensor = true }
+    if not rectangle.holds(point) { continue }
+    if rectangle.blocks_on(night) { return false }
+    if not rectangle.is_mask() { is_on_sensor = true }
   }
 
   is_on_sensor
 }
 
-fn Camera.sensors_near(self, point: Point) -> [Sensor] {
-  claim every sensor in result { @sensors.has(sensor) }
-  claim every sensor in @sensors {
-    if sensor.holds(point) {
-      result.has(sensor) or (not sensor.ever_records() and result.is_empty())
+fn Camera.rectangles_near(self, point: Point) -> [Rectangle] {
+  claim every rectangle in result { @rectangles.has(rectangle) }
+  claim every rectangle in @rectangles {
+    if rectangle.holds(point) {
+      result.has(rectangle) or (not rectangle.ever_records() and result.is_empty())
     }
   }
 
@@ -124,9 +126,9 @@ fn Camera.sensors_near(self, point: Point) -> [Sensor] {
 // The camera sees nothing that's further than this from where it points, in radians.
 pub fn Camera.field_radius(self) -> F64 {
   var radius = 0.0
-  for sensor in @sensors {
-    if not sensor.ever_records() { continue }
-    radius = max(radius, F64(sensor.extent().x).hypot(F64(sensor.extent().y)))
+  for rectangle in @rectangles {
+    if not rectangle.ever_records() { continue }
+    radius = max(radius, F64(rectangle.extent().x).hypot(F64(rectangle.extent().y)))
   }
 
   (radius / F64(sky.microdegrees_per_degree)).to_radians().atan()
@@ -140,19 +142,19 @@ data Row { x: Offset, y: Offset, width: Side, height: Side, status: Status, dead
 
 Row is csv.Csv
 
-fn Row.sensor(self) -> Sensor {
-  health: Health = match (@status, @dead_since) {
-    (:live, none) => :live
-    (:live, some(_)) => fail Invalid { message: "a live sensor can't have a dead_since date" }
-    (:dead, none) => :dead
-    (:dead, some(date)) => :dead_since(nights.starting_on(date))
-    (:mask, date) => :mask(date.map(nights.starting_on))
+fn Row.rectangle(self) -> Rectangle {
+  since = @dead_since.map(nights.starting_on)
+  kind: Kind = match @status {
+    :live if since is none => :live
+    :live => fail Invalid { message: "a live sensor can't have a dead_since date" }
+    :dead => :dead(since)
+    :mask => :mask(since)
   }
 
-  Sensor {
+  Rectangle {
     low: point_at(@x - @width / 2.0, @y - @height / 2.0),
     high: point_at(@x + @width / 2.0, @y + @height / 2.0),
-    health,
+    kind,
   }
 }
 
@@ -160,14 +162,14 @@ fn point_at(x_degrees: F64, y_degrees: F64) -> Point {
   Point { x: sky.microdegrees(x_degrees), y: sky.microdegrees(y_degrees) }
 }
 
-fn Sensor.overlaps(self, other: Sensor) -> Bool {
+fn Rectangle.overlaps(self, other: Rectangle) -> Bool {
   @low.x < other.high.x
     and other.low.x < @high.x
     and @low.y < other.high.y
     and other.low.y < @high.y
 }
 
-fn Sensor.encloses(self, other: Sensor) -> Bool {
+fn Rectangle.encloses(self, other: Rectangle) -> Bool {
   @low.x <= other.low.x
     and other.high.x <= @high.x
     and @low.y <= other.low.y
@@ -177,55 +179,52 @@ fn Sensor.encloses(self, other: Sensor) -> Bool {
 // A dead rectangle with a date records light until then. That's right for a sensor that died, and
 // harmless for a patch within a sensor. But one that's partly on a sensor could be either, and as a
 // patch it would fill the gap that it reaches into. Masks play no part in this.
-fn ambiguous_rectangle(sensors: [Sensor]) -> Sensor? {
-  claim if result is none { patches_fill_no_gap(sensors) }
+fn ambiguous_rectangle(rectangles: [Rectangle]) -> Rectangle? {
+  claim if result is none { patches_fill_no_gap(rectangles) }
 
-  undated = sensors.filter(sensor => sensor.health is :live | :dead)
-  live = undated.filter(sensor => sensor.health is :live)
-  dated = sensors.filter(sensor => {
-    sensor.health is :dead_since(_) and not undated.any(other => other.encloses(sensor))
+  undated = rectangles.filter(one => one.kind is :live | :dead(none))
+  live = undated.filter(one => one.kind is :live)
+  dated = rectangles.filter(one => {
+    one.kind is :dead(some(_)) and not undated.any(other => other.encloses(one))
   })
 
-  if dated.first_where(sensor => live.any(other => other.overlaps(sensor))) is some(found) {
+  if dated.first_where(one => live.any(other => other.overlaps(one))) is some(found) {
     return found
   }
 
   // What's left is the sensors that died, and the patches on those.
-  died =
-    dated.filter(sensor => dated.all(other => sensor.encloses(other) or not other.encloses(sensor)))
-  died.first_where(
-    sensor => died.any(other => other.overlaps(sensor) and not other.encloses(sensor))
-  )
+  died = dated.filter(one => dated.all(other => one.encloses(other) or not other.encloses(one)))
+  died.first_where(one => died.any(other => other.overlaps(one) and not other.encloses(one)))
 }
 
 // Whether each dated dead rectangle on a live sensor is on some undated sensor throughout.
-spec fn patches_fill_no_gap(sensors: [Sensor]) -> Bool {
-  every patch in sensors {
+spec fn patches_fill_no_gap(rectangles: [Rectangle]) -> Bool {
+  every patch in rectangles {
     every shared: Point {
-      if patch.health is :dead_since(_) and patch.holds(shared) and is_on(:live, shared, sensors) {
+      if patch.kind is :dead(some(_)) and patch.holds(shared) and is_on(:live, shared, rectangles) {
         every point: Point {
-          if patch.holds(point) { is_on(:live, point, sensors) or is_on(:dead, point, sensors) }
+          if patch.holds(point) {
+            is_on(:live, point, rectangles) or is_on(:dead(none), point, rectangles)
+          }
         }
       }
     }
   }
 }
 
-spec fn is_on(health: Health, point: Point, sensors: [Sensor]) -> Bool {
-  any sensor in sensors { sensor.health == health and sensor.holds(point) }
+spec fn is_on(kind: Kind, point: Point, rectangles: [Rectangle]) -> Bool {
+  any rectangle in rectangles { rectangle.kind == kind and rectangle.holds(point) }
 }
 
-// Reads a layout, which is CSV with a row for each sensor or mask.
+// Reads a layout, which is CSV with a row for each rectangle.
 pub fn parse(text: Str) -> Camera {
-  claim if succeeds { patches_fill_no_gap(result.sensors) }
+  claim if succeeds { patches_fill_no_gap(result.rectangles) }
 
-  var sensors = List<Sensor>()
-  input.each_row<Row>(text, ["dead_since"], (row, _) => sensors.push(row.sensor()))
-  if sensors.all(sensor => sensor.is_mask()) {
-    fail Invalid { message: "the camera has no sensors" }
-  }
+  var rectangles = List<Rectangle>()
+  input.each_row<Row>(text, ["dead_since"], (row, _) => rectangles.push(row.rectangle()))
+  if rectangles.all(one => one.is_mask()) { fail Invalid { message: "the camera has no sensors" } }
 
-  if ambiguous_rectangle(sensors) is some(found) {
+  if ambiguous_rectangle(rectangles) is some(found) {
     x = sky.degrees((found.low.x + found.high.x) / 2)
     y = sky.degrees((found.low.y + found.high.y) / 2)
     fail Invalid {
@@ -234,5 +233,5 @@ pub fn parse(text: Str) -> Camera {
     }
   }
 
-  Camera.new(sensors)
+  Camera.new(rectangles)
 }

@@ -89,22 +89,22 @@ test "a sensor that died may touch the others, and a dead rectangle with no date
 // Four sensors with gaps between them, of which any may die on night 20.
 fn random_mosaic(edit rng: random.Rng) -> List<Text> {
   ["-3,-3", "-3,3", "3,-3", "3,3"].map(center => {
-    health = if rng.below(2) == 0 { "live," } else { "dead,1970-01-21" }
-    "sensor,{center},4,4,{health}"
+    status = if rng.below(2) == 0 { "live," } else { "dead,1970-01-21" }
+    "sensor,{center},4,4,{status}"
   })
 }
 
 test "a dead patch only ever takes light away, from its own place and date" (seed: u32) {
   var rng = random.new(seed)
   var rows = random_mosaic(edit rng)
-  unmasked = parse(header + rows.join("\n"))
+  intact = parse(header + rows.join("\n"))
 
   // It's smaller than a sensor, and its center is on one.
   (x, y) = ([-4, -3, -2, 2, 3, 4][rng.below(6)], [-4, -3, -2, 2, 3, 4][rng.below(6)])
   (width, height, first_night) = (1 + rng.below(3), 1 + rng.below(3), 9 + rng.below(20))
   rows.push("patch,{x},{y},{width},{height},dead,1970-01-{first_night + 1}")
   rng.shuffle(edit rows)
-  masked = parse(header + rows.join("\n")) catch _ {
+  damaged = parse(header + rows.join("\n")) catch _ {
     expect (width == 3 and x.abs() != 3) or (height == 3 and y.abs() != 3)  // It overhangs.
     return
   }
@@ -115,18 +115,18 @@ test "a dead patch only ever takes light away, from its own place and date" (see
       is_under =
         (at_x - F64(x)).abs() < F64(width) / 2.0 and (at_y - F64(y)).abs() < F64(height) / 2.0
       point = point_at(at_x, at_y)
-      expect masked.records(point, night)
-        == (unmasked.records(point, night) and not (is_under and night >= first_night))
+      expect damaged.records(point, night)
+        == (intact.records(point, night) and not (is_under and night >= first_night))
     }
   }
 }
 
-// In whole degrees, so that edges often meet. It may be much larger than the mosaic.
-data Rectangle { x: Int, y: Int, width: Int, height: Int, first_night: Int? }
+// A rectangle in whole degrees, so that edges often meet. It may be much larger than the mosaic.
+data Drawn { x: Int, y: Int, width: Int, height: Int, first_night: Int? }
 
-fn random_rectangle(edit rng: random.Rng) -> Rectangle {
+fn random_rectangle(edit rng: random.Rng) -> Drawn {
   largest = [3, 12, 180][rng.below(3)]
-  Rectangle {
+  Drawn {
     x: rng.below(15) - 7,
     y: rng.below(15) - 7,
     width: 1 + rng.below(largest),
@@ -135,13 +135,13 @@ fn random_rectangle(edit rng: random.Rng) -> Rectangle {
   }
 }
 
-fn Rectangle.row(self, status: Str) -> Text {
+fn Drawn.row(self, status: Str) -> Text {
   date = @first_night.map(night => "1970-01-{night + 1}") else ""
   "drawn,{@x},{@y},{@width},{@height},{status},{date}"
 }
 
 // The place is in half degrees.
-fn Rectangle.blocks(self, column: Int, row: Int, night: Int) -> Bool {
+fn Drawn.blocks(self, column: Int, row: Int, night: Int) -> Bool {
   -@width <= column - 2 * @x < @width
     and -@height <= row - 2 * @y < @height
     and night >= (@first_night else night)
@@ -180,14 +180,14 @@ test "masks never change whether a layout is refused, or why" (seed: u32) {
 }
 
 // The field's radius sets how many exposures are tried on each cell, and the bins' width how many
-// sensors are tried for each of those.
+// rectangles are tried for each of those.
 test "rectangles that never record light widen neither the field nor the bins" (seed: u32) {
   var rng = random.new(seed)
   var rows = random_mosaic(edit rng)
   before = parse(header + rows.join("\n"))
   for _ in 0..1 + rng.below(3) {
     drawn = random_rectangle(edit rng)
-    undated = Rectangle { ..drawn, first_night: none }
+    undated = Drawn { ..drawn, first_night: none }
     rows.push(if rng.below(2) == 0 { undated.row("dead") } else { drawn.row("mask") })
   }
 
@@ -212,6 +212,6 @@ test "sensors that touch share an edge, however many decimals they have" (seed: 
     "{at},{center},{center},{side},{side},live,"
   })
 
-  sensors = parse(header + rows.join("\n")).sensors
+  sensors = parse(header + rows.join("\n")).rectangles
   for at in 1..sensors.size { expect sensors[at].low == sensors[at - 1].high }
 }

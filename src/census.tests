@@ -1,7 +1,7 @@
 // These try what `has_sound_geometry` supposes, where it has least to spare: the cell is often in a
 // corner of its tile, and is only just inside the shape or the camera's field.
 import random
-import ./camera { Point, Sensor }
+import ./camera { Point, Rectangle }
 import ./helpers { often_an_end, random_tile }
 import ./pointing { Pointing }
 import ./regions { Box, Circle }
@@ -43,7 +43,8 @@ test "a tile keeps every frame that saw one of its cells" (seed: u32) {
 
     // The camera records nothing but the point where this cell lands.
     low = axes.project(cell.center().direction()) else panic("the cell is in front of the camera")
-    layout = Camera.new([Sensor { low, high: Point { x: low.x + 1, y: low.y + 1 }, health: :live }])
+    layout =
+      Camera.new([Rectangle { low, high: Point { x: low.x + 1, y: low.y + 1 }, kind: :live }])
     expect frame.saw(cell.center().direction(), layout)
     expect is_frame_found(frame, layout, layout.field_radius(), tile, cell)
   }

@@ -101,13 +101,13 @@ test "the sweep counts what trying every frame on every cell does" (seed: u32, o
 type Order = Int where 8 <= it <= 24
 
 // A square sensor that runs from a corner toward the optical axis.
-fn sensor_ending_at(corner: Point, side: Int) -> camera.Sensor {
+fn sensor_ending_at(corner: Point, side: Int) -> camera.Rectangle {
   low = Point {
     x: if corner.x > 0 { corner.x - side } else { corner.x },
     y: if corner.y > 0 { corner.y - side } else { corner.y },
   }
 
-  camera.Sensor { low, high: Point { x: low.x + side, y: low.y + side }, health: :live }
+  camera.Rectangle { low, high: Point { x: low.x + side, y: low.y + side }, kind: :live }
 }
 
 test "a circle around the pole holds the whole ring of cells on its edge" {

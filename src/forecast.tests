@@ -34,7 +34,7 @@ fn random_scenario(edit rng: random.Rng, site: Site) -> Scenario {
 
 fn Scenario.run(self) -> Forecast {
   (promised, logged) = read_survey(surveys.plan_text(@survey), [surveys.log_text(@survey.rows)])
-  layout = camera.parse(surveys.layout_text(@survey.sensors))
+  layout = camera.parse(surveys.layout_text(@survey.layout))
 
   // A log's other columns are ignored in a file of candidates.
   date = time.Date.from_day_number(@night)

@@ -19,7 +19,14 @@ pub data Row {
 pub type Status = live | dead | mask
 
 // A night is the day number of its date.
-pub data Sensor { x: F64, y: F64, width: F64, height: F64, status: Status, dead_since: Int? = none }
+pub data Rectangle {
+  x: F64,
+  y: F64,
+  width: F64,
+  height: F64,
+  status: Status,
+  dead_since: Int? = none,
+}
 
 pub data Filter {
   name: Text,
@@ -38,7 +45,7 @@ pub data Survey {
   seasons: List<Int>,  // The first night of each.
   middle: Place,
   radius: F64,
-  sensors: List<Sensor>,
+  layout: List<Rectangle>,
   rows: List<Row>,
 }
 
@@ -96,14 +103,14 @@ fn Survey.saw(self, row: Row, cell: Place) -> Bool {
     (cos(row.place.dec) * sin(cell.dec) - sin(row.place.dec) * cos(cell.dec) * cos(turn)) / ahead
   bearing = east.atan2(north).to_degrees() - row.rotation
   distance = east.hypot(north).to_degrees()
-  under = @sensors.filter(
-    sensor => (distance * sin(bearing) - sensor.x).abs() < sensor.width / 2.0
-      and (distance * cos(bearing) - sensor.y).abs() < sensor.height / 2.0
+  under = @layout.filter(
+    one => (distance * sin(bearing) - one.x).abs() < one.width / 2.0
+      and (distance * cos(bearing) - one.y).abs() < one.height / 2.0
   )
   night = @night_of(row)
   ahead > 0.0
-    and under.any(sensor => sensor.status != :mask)
-    and not under.any(sensor => sensor.status != :live and night >= (sensor.dead_since else night))
+    and under.any(one => one.status != :mask)
+    and not under.any(one => one.status != :live and night >= (one.dead_since else night))
 }
 
 // The best usable row of each exposure in a filter.

@@ -4,7 +4,7 @@ import random
 import time
 import ./camera
 import ./helpers { log_header, read_survey, refusal }
-import ./model { Filter, Place, Reached, Row, Sensor, Status, Survey }
+import ./model { Filter, Place, Reached, Rectangle, Row, Status, Survey }
 import ./report
 import ./summary { FilterLack, Summary }
 
@@ -70,8 +70,8 @@ fn random_filter(edit rng: random.Rng, name: Str) -> Filter {
 }
 
 // It may be anywhere on the camera, or hang off it.
-fn random_mask(edit rng: random.Rng, radius: F64, first_night: Int) -> Sensor {
-  Sensor {
+fn random_mask(edit rng: random.Rng, radius: F64, first_night: Int) -> Rectangle {
+  Rectangle {
     x: between(edit rng, -0.8, 0.8) * radius,
     y: between(edit rng, -0.8, 0.8) * radius,
     width: between(edit rng, 0.05, 0.6) * radius,
@@ -83,8 +83,8 @@ fn random_mask(edit rng: random.Rng, radius: F64, first_night: Int) -> Sensor {
 
 // One sensor is dead, one dies partway through, and so does a patch in the middle. There are two
 // masks.
-fn random_sensors(edit rng: random.Rng, radius: F64, first_night: Int) -> List<Sensor> {
-  var sensors = List.filled_by(9, at => Sensor {
+fn random_layout(edit rng: random.Rng, radius: F64, first_night: Int) -> List<Rectangle> {
+  var layout = List.filled_by(9, at => Rectangle {
     x: F64(at % 3 - 1) * radius * 0.5,
     y: F64(at / 3 - 1) * radius * 0.4,
     width: between(edit rng, 0.4, 0.55) * radius,
@@ -94,29 +94,29 @@ fn random_sensors(edit rng: random.Rng, radius: F64, first_night: Int) -> List<S
   })
 
   // The others may overlap, but the program refuses that of one with a date.
-  sensors[3].width = min(sensors[3].width, 0.44 * radius)
-  sensors[3].height = min(sensors[3].height, 0.34 * radius)
+  layout[3].width = min(layout[3].width, 0.44 * radius)
+  layout[3].height = min(layout[3].height, 0.34 * radius)
 
-  sensors.push(Sensor {
-    ..sensors[4],
+  layout.push(Rectangle {
+    ..layout[4],
     width: 0.2 * radius,
     status: :dead,
     dead_since: first_night + rng.below(nights_observed),
   })
 
   // This one reaches from the dying sensor across the gaps, and onto its neighbors.
-  sensors.push(Sensor {
-    ..sensors[3],
+  layout.push(Rectangle {
+    ..layout[3],
     width: between(edit rng, 0.62, 0.7) * radius,
     height: between(edit rng, 0.52, 0.6) * radius,
     status: :mask,
     dead_since: first_night + rng.below(nights_observed),
   })
 
-  sensors.push(random_mask(edit rng, radius, first_night))
+  layout.push(random_mask(edit rng, radius, first_night))
 
-  rng.shuffle(edit sensors)
-  sensors
+  rng.shuffle(edit layout)
+  layout
 }
 
 // The survey is some twenty cells across, at any nside.
@@ -134,7 +134,7 @@ pub fn random_survey(edit rng: random.Rng, site: Site) -> Survey {
     seasons: List.filled_by(season_count, at => first_night + at * nights_observed / season_count),
     middle: Place { ra: site.ra, dec: site.dec },
     radius,
-    sensors: random_sensors(edit rng, radius, first_night),
+    layout: random_layout(edit rng, radius, first_night),
     rows: [],
   }
 
@@ -193,16 +193,14 @@ pub fn plan_text(survey: Survey) -> Text {
     """
 }
 
-pub fn layout_text(sensors: [Sensor]) -> Text {
-  var layout = "x,y,width,height,status,dead_since\n"
-  for sensor in sensors {
-    dead_since = sensor.dead_since.map(date_text) else ""
-    layout.add(
-      "{sensor.x},{sensor.y},{sensor.width},{sensor.height},{sensor.status},{dead_since}\n"
-    )
+pub fn layout_text(layout: [Rectangle]) -> Text {
+  var text = "x,y,width,height,status,dead_since\n"
+  for rectangle in layout {
+    Rectangle { x, y, width, height, status, dead_since } = rectangle
+    text.add("{x},{y},{width},{height},{status},{dead_since.map(date_text) else ""}\n")
   }
 
-  layout
+  text
 }
 
 pub fn log_text(rows: [Row]) -> Text {
@@ -224,7 +222,7 @@ fn run_files(survey: Survey, layout: Str, logs: [Text]) -> Summary {
 }
 
 pub fn run(survey: Survey) -> Summary {
-  run_files(survey, layout_text(survey.sensors), [log_text(survey.rows)])
+  run_files(survey, layout_text(survey.layout), [log_text(survey.rows)])
 }
 
 test "the summary matches the slow model" {
@@ -345,9 +343,9 @@ test "rejected exposures, or a dead or masked camera, leave every cell unobserve
   var survey = random_survey(edit rng, site)
   cover: Status? = each(none, :dead, :mask)
   if cover is some(status) {
-    survey.sensors += survey.sensors
-      .filter(sensor => sensor.status != :mask)
-      .map(sensor => Sensor { ..sensor, status, dead_since: survey.seasons[0] })
+    survey.layout += survey.layout
+      .filter(one => one.status != :mask)
+      .map(one => Rectangle { ..one, status, dead_since: survey.seasons[0] })
   } else {
     survey.rows += survey.rows.map(row => Row { ..row, is_accepted: false })
   }
@@ -389,25 +387,25 @@ test "a mask never adds progress" (seed: u16, site: Site) {
   var rng = random.new(seed)
   var survey = random_survey(edit rng, site)
   unmasked = run(survey)
-  survey.sensors.push(random_mask(edit rng, survey.radius, survey.seasons[0]))
-  rng.shuffle(edit survey.sensors)
+  survey.layout.push(random_mask(edit rng, survey.radius, survey.seasons[0]))
+  rng.shuffle(edit survey.layout)
   expect_no_less_progress(unmasked, than: run(survey))
 }
 
 test "a dead strip blocks what a mask would, however far it overhangs" (seed: u16, site: Site) {
   var rng = random.new(seed)
   var survey = random_survey(edit rng, site)
-  drawn = Sensor { ..random_mask(edit rng, survey.radius, first_night: 0), dead_since: none }
+  drawn = Rectangle { ..random_mask(edit rng, survey.radius, first_night: 0), dead_since: none }
   across = 3.2 * survey.radius  // That spans the camera from wherever a mask is drawn.
   longer = between(edit rng, across, 180.0)
   (mask, strip) = if rng.below(2) == 0 {
-    (Sensor { ..drawn, width: across }, Sensor { ..drawn, width: longer, status: :dead })
+    (Rectangle { ..drawn, width: across }, Rectangle { ..drawn, width: longer, status: :dead })
   } else {
-    (Sensor { ..drawn, height: across }, Sensor { ..drawn, height: longer, status: :dead })
+    (Rectangle { ..drawn, height: across }, Rectangle { ..drawn, height: longer, status: :dead })
   }
 
-  masked = run(Survey { ..survey, sensors: survey.sensors + [mask] })
-  survey.sensors.insert(rng.below(survey.sensors.size + 1), strip)
+  masked = run(Survey { ..survey, layout: survey.layout + [mask] })
+  survey.layout.insert(rng.below(survey.layout.size + 1), strip)
   expect run(survey) == masked
 }
 
@@ -437,7 +435,7 @@ fn with_random_case(edit rng: random.Rng, file: Str, added: [Text]) -> Text {
 test "the case of the columns' names changes nothing" (seed: u16, site: Site) {
   var rng = random.new(seed)
   survey = random_survey(edit rng, site)
-  layout = with_random_case(edit rng, layout_text(survey.sensors), ["b", "b"])
+  layout = with_random_case(edit rng, layout_text(survey.layout), ["b", "b"])
   log = with_random_case(edit rng, log_text(survey.rows), ["b", "b"])
   expect run_files(survey, layout, [log]) == run(survey)
 }
@@ -445,7 +443,7 @@ test "the case of the columns' names changes nothing" (seed: u16, site: Site) {
 test "any column that's read is refused if it's there twice, in any case" (seed: u16) {
   var rng = random.new(seed)
   survey = random_survey(edit rng, :north_pole)
-  var files = [layout_text(survey.sensors), log_text(survey.rows)]
+  var files = [layout_text(survey.layout), log_text(survey.rows)]
   edit file = files[rng.below(2)]
   columns = file.lines()[0].split(',').list()
   repeated: Text = columns[rng.below(columns.size)]
@@ -468,9 +466,9 @@ test "a log that loses its seeing column is refused, or changes nothing" (seed: 
   )
 
   if needing is some(row) {
-    expect refusal(() => run_files(survey, layout_text(survey.sensors), logs))
+    expect refusal(() => run_files(survey, layout_text(survey.layout), logs))
       .starts_with("the header has no column named seeing, which filter {row.filter}'s")
   } else {
-    expect run_files(survey, layout_text(survey.sensors), logs) == run(survey)
+    expect run_files(survey, layout_text(survey.layout), logs) == run(survey)
   }
 }

@@ -90,8 +90,8 @@ pub proof fn a_mask_never_adds_depth(
   filter: Filter,
   direction: Vector,
 ) {
-  require at < masked.sensors.size, masked.sensors[at].health is :mask(_)
-  require identical(before.camera.sensors[..], masked.sensors.without(at))
+  require at < masked.rectangles.size, masked.rectangles[at].kind is :mask(_)
+  require identical(before.camera.rectangles[..], masked.rectangles.without(at))
 
   spec after = Survey { ..before, camera: masked }
   claim before.has_kept(after, filter, direction)

@@ -160,8 +160,8 @@ pub proof fn a_mask_gains_nothing(
   masked: Camera,
   at: Size,
 ) {
-  require at < masked.sensors.size, masked.sensors[at].health is :mask(_)
-  require identical(camera.sensors[..], masked.sensors.without(at))
+  require at < masked.rectangles.size, masked.rectangles[at].kind is :mask(_)
+  require identical(camera.rectangles[..], masked.rectangles.without(at))
   claim total_weight(frames, limit, direction, masked)
     <= total_weight(frames, limit, direction, camera)
   claim separate_nights(frames, direction, masked) <= separate_nights(frames, direction, camera)
