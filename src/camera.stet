@@ -220,8 +220,9 @@ spec fn is_on(kind: Kind, point: Point, rectangles: [Rectangle]) -> Bool {
 pub fn parse(text: Str) -> Camera {
   claim if succeeds { patches_fill_no_gap(result.rectangles) }
 
+  file = input.open_csv<Row>(text, optional_columns: ["dead_since"])
   var rectangles = List<Rectangle>()
-  input.each_row<Row>(text, ["dead_since"], (row, _) => rectangles.push(row.rectangle()))
+  file.each_row(row => rectangles.push(row.rectangle()))
   if rectangles.all(one => one.is_mask()) { fail Invalid { message: "the camera has no sensors" } }
 
   if ambiguous_rectangle(rectangles) is some(found) {

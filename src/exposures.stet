@@ -4,7 +4,7 @@ import csv
 import time
 import ./copies { Processing, Quality, Seeing }
 import ./depth { Magnitude }
-import ./input { Invalid }
+import ./input { CsvFile, Invalid }
 import ./plan { Filter }
 import ./pointing { Pointing }
 import ./sky
@@ -71,36 +71,54 @@ pub fn Exposures.add(edit self, id: Str, observation: Observation, processing: P
   @id_by_slot[slot] = id
 }
 
-// Adds the rows of one log, which is CSV. It needs a seeing column only if one of `filters` would
-// cut its rows on seeing.
+// Adds the rows of one log, which is CSV.
 pub fn Exposures.add_log(edit self, text: Str, filters: [Filter]) {
-  needing_seeing = names_needing_seeing(filters)
-  input.each_row<Row>(text, ["version", "seeing"], (row, missing) => {
-    row.check_columns(missing, needing_seeing)
-    @add(row.id, row.observation(), row.processing(missing))
+  log = input.open_csv<Row>(text, optional_columns: ["version", "seeing"])
+  has_versions = log.has_column("version")
+  each_row_checking_seeing(log, filters, row => {
+    @add(row.id, row.observation(), row.processing(has_versions))
   })
 }
 
 // Reads the candidates, which are CSV, as the exposures that they'd be if they were taken at
 // `moment` and accepted. They're keyed by id.
 pub fn parse_candidates(text: Str, filters: [Filter], moment: Moment) -> Map<Text, Exposure> {
-  needing_seeing = names_needing_seeing(filters)
+  file = input.open_csv<CandidateRow>(text, optional_columns: ["seeing"])
   var by_id = Map<Text, Exposure>()
-  input.each_row<CandidateRow>(text, ["seeing"], (candidate, missing) => {
-    row = candidate.accepted_at(moment)
-    row.check_columns(missing, needing_seeing)
-    if by_id.has(row.id) {
-      fail Invalid { message: "two candidates have the id {row.id}" }
+  each_row_checking_seeing(file, filters, candidate => {
+    if by_id.has(candidate.id) {
+      fail Invalid { message: "two candidates have the id {candidate.id}" }
     }
 
-    by_id[row.id] = Exposure { observation: row.observation(), copies: [row.processing(missing)] }
+    row = candidate.accepted_at(moment)
+    by_id[row.id] = Exposure { observation: row.observation(), copies: [row.accepted_copy()] }
   })
 
   by_id
 }
 
-fn names_needing_seeing(filters: [Filter]) -> Set<Text> {
-  Set.of(filters.filter(one => one.max_seeing is not none).map(one => one.name))
+// A row of a log, or of a file of candidates.
+trait ExposureRow {
+  accepted_filter(self) -> Str?  // This is none for a rejection.
+}
+
+// A file needs a seeing column only if one of `filters` would cut an accepted row on seeing.
+fn each_row_checking_seeing<T: ExposureRow + csv.Csv + Owned>(
+  file: CsvFile<T>,
+  filters: [Filter],
+  handle: fn(T) fails Invalid,
+) {
+  has_seeing = file.has_column("seeing")
+  cut_on_seeing = Set.of(filters.filter(one => one.max_seeing is not none).map(one => one.name))
+  file.each_row(row => {
+    if not has_seeing and row.accepted_filter() is some(filter) and cut_on_seeing.has(filter) {
+      fail Invalid {
+        message: "the header has no column named seeing, which filter {filter}'s max_seeing needs",
+      }
+    }
+
+    handle(row)
+  })
 }
 
 type Label = Text where not it.is_empty(), "can't be blank"
@@ -122,11 +140,9 @@ data Row {
 
 Row is csv.Csv
 
-fn Row.check_columns(self, missing: [Str], needing_seeing: Set<Text>) {
-  if missing.has("seeing") and @status is :accepted and needing_seeing.has(@filter) {
-    fail Invalid {
-      message: "the header has no column named seeing, which filter {@filter}'s max_seeing needs",
-    }
+Row is ExposureRow {
+  fn accepted_filter(self) -> Str? {
+    if @status is :accepted { @filter } else { none }
   }
 }
 
@@ -138,12 +154,15 @@ fn Row.observation(self) -> Observation {
   }
 }
 
-fn Row.processing(self, missing: [Str]) -> Processing {
-  // Failed processing often leaves nonsense for the depth and the seeing, which nothing will use.
-  if @status is :rejected {
-    return :rejected(if missing.has("version") { none } else { @version })
+// A rejection's depth and seeing aren't checked, since failed processing often leaves nonsense.
+fn Row.processing(self, has_version: Bool) -> Processing {
+  match @status {
+    :accepted => @accepted_copy()
+    :rejected => :rejected(if has_version { @version } else { none })
   }
+}
 
+fn Row.accepted_copy(self) -> Processing {
   magnitude = @depth else fail Invalid { message: "an accepted exposure needs a depth" }
   checked = Magnitude.of(magnitude)
     else fail Invalid { message: "depth: must be a magnitude from 5 to 35" }
@@ -166,6 +185,10 @@ data CandidateRow {
 }
 
 CandidateRow is csv.Csv
+
+CandidateRow is ExposureRow {
+  fn accepted_filter(self) -> Str? { @filter }
+}
 
 fn CandidateRow.accepted_at(self, moment: Moment) -> Row {
   Row {

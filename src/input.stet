@@ -6,44 +6,64 @@ pub data Invalid { message: Text }
 
 const padding = ascii_set(" \t")
 
-// Decodes each row of a CSV file and passes it on, with the optional columns that the file lacks.
-// Any failure is given the row's line number.
-pub fn each_row<Row: csv.Csv + Owned>(
-  text: Str,
-  optional_columns: [Str],
-  handle: fn(Row, [Str]) fails Invalid,
-) {
+// A CSV file whose header has the columns that a Row needs.
+pub type CsvFile<Row> {
+  text: Text,  // Up to any comment, and with the header rewritten.
+  columns: List<Text>,
+  options: csv.RecordOptions,
+  comment_line: Int?,
+}
+
+pub fn open_csv<Row: csv.Csv>(text: Str, optional_columns: [Str] = []) -> CsvFile<Row> {
   if text.is_blank() { fail Invalid { message: "the file is empty" } }
 
-  // A comment may not be valid CSV, so only what comes before one is parsed.
-  comment = find_comment(text)
-  rows = text[..(comment else text.size)]
-
-  options = csv.RecordOptions { allow_missing: optional_columns, trim_cells: true }
-  columns = csv.column_names<Row>()
-  renamed = with_exact_names(rows, columns) catch csv.ParseError(e) {
-    fail Invalid { message: "{e}" }
-  }
-
-  var reader = csv.named_reader(renamed, ',') catch e { fail Invalid { message: "{e}" } }
+  (uncommented, comment_line) = cut_at_comment(text)
+  wanted = csv.column_names<Row>()
+  renamed = refusing_bad_csv(() => with_exact_names(uncommented, wanted))
+  columns = refusing_bad_csv(() => csv.named_reader(renamed, ',').names)
 
   // Without this, any file of one line would pass for a header with no rows.
-  for column in columns {
-    if optional_columns.has(column) or reader.names.has(column) { continue }
+  for column in wanted {
+    if optional_columns.has(column) or columns.has(column) { continue }
     fail Invalid { message: "the header has no column named {column}" }
   }
 
-  missing = optional_columns.filter(column => not reader.names.has(column))
-  while (reader.next() catch e { fail Invalid { message: "{e}" } }) {
-    row = reader.decode<Row>(options) catch e { fail Invalid { message: "{e}" } }
-    handle(row, missing) catch e {
-      fail Invalid { message: "{e.message}, on line {reader.line}" }
+  options = csv.RecordOptions { allow_missing: optional_columns, trim_cells: true }
+  CsvFile { text: renamed, columns, options, comment_line }
+}
+
+pub fn CsvFile.has_column(self, name: Str) -> Bool { @columns.has(name) }
+
+// Decodes each row and passes it on. Any failure is given the row's line number, and the file's
+// first mistake is the one that's reported.
+pub fn CsvFile.each_row<Row: csv.Csv + Owned>(self, handle: fn(Row) fails Invalid) {
+  refusing_bad_csv(() => {
+    var reader = csv.named_reader(@text, ',')
+    while reader.next() {
+      row = reader.decode<Row>(@options)
+      handle(row) catch e { fail on_line(reader.line, e.message) }
+    }
+  })
+
+  if @comment_line is some(line) { fail on_line(line, "comments aren't supported") }
+}
+
+fn on_line(line: Int, message: Str) -> Invalid { Invalid { message: "{message}, on line {line}" } }
+
+// Turns the CSV library's failures into refusals, in its own words.
+fn refusing_bad_csv<T>(read: fn() -> T fails Invalid | csv.ParseError | csv.RecordError) -> T {
+  read() catch e {
+    match e {
+      Invalid(refusal) => fail refusal
+      csv.ParseError(_) | csv.RecordError(_) => fail Invalid { message: "{e}" }
     }
   }
+}
 
-  if comment is not none {
-    fail Invalid { message: "comments aren't supported, on line {rows.count("\n") + 1}" }
-  }
+// The text before the first comment, and that comment's line. What follows may not be valid CSV.
+fn cut_at_comment(text: Str) -> (Str, Int?) {
+  start = find_comment(text) else return (text, none)
+  (text[..start], text[..start].count("\n") + 1)
 }
 
 // Where the first row starts whose line begins with #, after any spaces or tabs. The header isn't a

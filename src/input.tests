@@ -7,7 +7,7 @@ Note is csv.Csv
 
 fn read(text: Str) -> List<Note> {
   var notes = List<Note>()
-  each_row<Note>(text, [], (row, _) => notes.push(row))
+  open_csv<Note>(text).each_row(row => notes.push(row))
   notes
 }
 
