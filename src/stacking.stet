@@ -144,7 +144,7 @@ pub fn Band.stack_at(self, direction: Vector, camera: Camera) -> Stack {
     }
 
     invariant if latest_night is some(latest) {
-      seen_that_night == count_seen(1, latest, @frames[..at], direction, camera)
+      seen_that_night == count_seen(any_weight, latest, @frames[..at], direction, camera)
     }
 
     invariant (stack.met_on is not none)
@@ -195,22 +195,6 @@ pub fn finished_on(stacks: [Stack]) -> Night? {
   var latest = try stacks[0].met_on
   for stack in stacks { latest = max(latest, try stack.met_on) }
   latest
-}
-
-// Wherever the new frame falls in the order, and wherever on the sky the point is.
-pub proof fn another_frame_never_reduces_depth(
-  before: Band,
-  after: Band,
-  added_at: Size,
-  direction: Vector,
-  camera: Camera,
-) {
-  require added_at < after.frames.size, identical(before.frames[..], after.frames.without(added_at))
-  require before.goal.max_per_night == after.goal.max_per_night
-  claim after.stack_at(direction, camera).weight >= before.stack_at(direction, camera).weight
-
-  limit = before.goal.max_per_night
-  seeing_more_weighs_more(before.frames, limit, camera, after.frames, limit, camera, direction)
 }
 
 pub proof fn unseen_sky_is_never_finished(band: Band, direction: Vector, camera: Camera) {

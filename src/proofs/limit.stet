@@ -4,6 +4,9 @@
 // are at least that deep. A limit just caps those counts, and higher counts mean more weight.
 part of stacking
 
+// No frame weighs less than this, so counting from it takes in all of a night's frames.
+const any_weight = 1
+
 spec fn count_from(least: Int, night: Int, frames: [Frame]) -> Int {
   frames.count(frame => frame.night == night and frame.weight >= least)
 }
@@ -40,7 +43,7 @@ pub proof fn the_deepest_are_stacked(
   if frames.last() is some(last) {
     others = frames[..frames.size - 1]
     the_deepest_are_stacked(least, night, others, limit, direction, camera)
-    the_deepest_are_stacked(0, night, others, limit, direction, camera)
+    the_deepest_are_stacked(any_weight, night, others, limit, direction, camera)
     stacking_one_caps_the_count(
       least,
       night,
@@ -58,7 +61,7 @@ proof fn stacking_one_caps_the_count(
   added: Frame,
   limit: Limit?,
 ) {
-  require if limit is some(most) { count_from(0, night, kept) <= most }
+  require if limit is some(most) { count_from(any_weight, night, kept) <= most }
   claim count_from(least, night, stacked_with(kept, added, limit)) == capped(
     count_from(least, night, kept) + Int(added.night == night and added.weight >= least),
     limit,
@@ -68,8 +71,9 @@ proof fn stacking_one_caps_the_count(
   if find_shallowest(all, added.night) is some(at) {
     prove count_from(least, night, all.without(at))
       == count_from(least, night, all) - Int(added.night == night and all[at].weight >= least)
-    prove count_from(least, night, all.without(at)) <= count_from(0, night, all.without(at))
-    prove count_from(0, night, all.without(at)) == count_from(0, night, kept)
+    prove count_from(least, night, all.without(at))
+      <= count_from(any_weight, night, all.without(at))
+    prove count_from(any_weight, night, all.without(at)) == count_from(any_weight, night, kept)
   }
 }
 
@@ -120,8 +124,7 @@ pub proof fn no_night_exceeds_the_limit(
 ) {
   claim stacked(frames, limit, direction, camera).count(frame => frame.night == night) <= limit
 
-  // Every weight is above 0, so this counts all of the night's frames.
-  the_deepest_are_stacked(0, night, frames, limit, direction, camera)
+  the_deepest_are_stacked(any_weight, night, frames, limit, direction, camera)
 }
 
 pub proof fn without_a_limit_every_frame_counts(
@@ -216,7 +219,7 @@ pub proof fn a_frame_adds_what_it_does_not_displace(
     == total_weight(frames, limit, direction, camera) + added.weight - lost
 
   kept = stacked(frames, limit, direction, camera)
-  the_deepest_are_stacked(0, added.night, frames, limit, direction, camera)
+  the_deepest_are_stacked(any_weight, added.night, frames, limit, direction, camera)
   the_deepest_are_stacked(lost, added.night, frames, limit, direction, camera)
   the_deepest_are_stacked(lost + 1, added.night, frames, limit, direction, camera)
   stacking_one_loses(kept, added, lost, limit)
@@ -225,7 +228,7 @@ pub proof fn a_frame_adds_what_it_does_not_displace(
 proof fn stacking_one_loses(kept: [Frame], added: Frame, lost: Int, limit: Limit?) {
   require 0 <= lost <= added.weight
   require if limit is some(most) {
-    count_from(0, added.night, kept) <= most
+    count_from(any_weight, added.night, kept) <= most
       and (lost == 0 or count_from(lost, added.night, kept) == most)
       and (lost == added.weight or count_from(lost + 1, added.night, kept) < most)
   } else {
@@ -237,9 +240,9 @@ proof fn stacking_one_loses(kept: [Frame], added: Frame, lost: Int, limit: Limit
 
   all = kept + [added]
   night = added.night
-  prove all.count(frame => frame.night == night) == count_from(0, night, kept) + 1
+  prove all.count(frame => frame.night == night) == count_from(any_weight, night, kept) + 1
   if limit is some(most)
-      and count_from(0, night, kept) == most
+      and count_from(any_weight, night, kept) == most
       and find_shallowest(all, night) is some(at) {
     prove all[at].weight == lost
   }
@@ -251,7 +254,7 @@ proof fn next_in_order(frames: [Frame], at: Int, limit: Limit?, direction: Vecto
     every earlier in frames[..at] { earlier.may_precede(frames[at], limit) }
 
   spec next = frames[at]
-  spec is_full = is_full_from(1, next.night, frames[..at], limit, direction, camera)
+  spec is_full = is_full_from(any_weight, next.night, frames[..at], limit, direction, camera)
   claim total_weight(frames[..at + 1], limit, direction, camera)
     == total_weight(frames[..at], limit, direction, camera)
       + if next.saw(direction, camera) and not is_full { next.weight } else { 0 }
