@@ -9,7 +9,7 @@ const padding = ascii_set(" \t")
 // A CSV file whose header has the columns that a Row needs.
 pub type CsvFile<Row> {
   text: Text,  // Up to any comment, and with the header rewritten.
-  columns: List<Text>,
+  columns: Set<Text>,
   options: csv.RecordOptions,
   comment_line: Int?,
 }
@@ -19,8 +19,7 @@ pub fn open_csv<Row: csv.Csv>(text: Str, optional_columns: [Str] = []) -> CsvFil
 
   (uncommented, comment_line) = cut_at_comment(text)
   wanted = csv.column_names<Row>()
-  renamed = refusing_bad_csv(() => with_exact_names(uncommented, wanted))
-  columns = refusing_bad_csv(() => csv.named_reader(renamed, ',').names)
+  (renamed, columns) = refusing_bad_csv(() => with_exact_names(uncommented, wanted))
 
   // Without this, any file of one line would pass for a header with no rows.
   for column in wanted {
@@ -84,9 +83,10 @@ fn find_comment(text: Str) -> Int? {
 
 // Rewrites the header so that each of `columns` has just that name, whatever its case was. The
 // other names are numbered, since the CSV reader would refuse `b` and `b`, though not `b` and `B`.
-fn with_exact_names(text: Str, columns: [Text]) -> Text {
+// It also returns those of `columns` that it found.
+fn with_exact_names(text: Str, columns: [Text]) -> (Text, Set<Text>) {
   var header = csv.reader(text, ',')
-  if not header.next() { return text }
+  if not header.next() { return (text, Set()) }
 
   var found = Set<Text>(), changes = List<csv.Change>()
   for at, written in header.row {
@@ -102,7 +102,9 @@ fn with_exact_names(text: Str, columns: [Text]) -> Text {
     changes.push(:set(header.row_number, at, if columns.has(name) { name } else { "{at} {name}" }))
   }
 
-  csv.with_changes(text, csv.Writer.for_programs(','), changes) catch csv.MissingRow(_) {
+  renamed = csv.with_changes(text, csv.Writer.for_programs(','), changes) catch csv.MissingRow(_) {
     panic("the header was just read")
   }
+
+  (renamed, found)
 }
