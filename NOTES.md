@@ -38,7 +38,6 @@
   season's figures.
 - An exposure that would count, but was taken before the first season, is refused. The last season
   has no end, so one that's dated in the future counts.
-- A region that holds no cell's center is refused, since it would otherwise look finished.
 - A circle includes its edge. A box includes its western and southern edges, and a rectangle of the
   camera those at low x and y, but neither includes its other two.
 - A box with no width is refused, and that includes one from 360 to 0.

@@ -7,13 +7,17 @@ skydepth() {
   "$PROGRAM" --survey "$example/survey.json" --camera "$example/camera.csv" "$@"
 }
 
-skydepth "$example/exposures.csv" > out
-diff "$example/report.txt" out
+# Prints the indented block of README.md that runs from one pattern to another.
+readme() { sed -n "/^    $1/,/^    $2/p" "$example/../README.md" | sed 's/^    //'; }
 
-skydepth --candidates "$example/candidates.csv" --night 2026-11-09 --picks 5 \
-  "$example/exposures.csv" > out
-{ cat "$example/report.txt"; echo; sed -n '/^    Picks for/,/^    Forecast/s/^    //p' "$example/../README.md"; } |
-  diff - out
+readme 'Example Survey' 'Finished regions' | diff "$example/report.txt" -
+
+# README.md's two commands print the report, and then the report with the picks.
+mkdir tmp
+ln -s "$PROGRAM" tmp/main
+ln -s "$example" example
+grep -E '^ +(tmp/main|--candidates) ' "$example/../README.md" | sh -e > out
+{ cat example/report.txt example/report.txt; echo; readme 'Picks for' Forecast; } | diff - out
 
 code=0
 skydepth missing.csv > out 2> err || code=$?
