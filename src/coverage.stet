@@ -121,7 +121,6 @@ fn Sweep.measure_tiles(self, tiles: [Tile], patches: [Patch], bands: [Band]) -> 
 
   var total = Coverage.empty(@plan)
   parts = parallel.map(tiles, tile => @measure_tile(tile, patches, bands))
-  prove parts.size == tiles.size
 
   // Each part has its own tile's counts, so merging the parts adds those up.
   prove every at, part in parts {

@@ -147,6 +147,7 @@ pub fn Band.stack_at(self, direction: Vector, camera: Camera) -> Stack {
       seen_that_night == count_seen(any_weight, latest, @frames[..at], direction, camera)
     }
 
+    // The goal is met, and dated, just as the frames so far would have it.
     invariant (stack.met_on is not none)
       == (stack.weight >= @goal.weight and stack.nights >= @goal.nights)
     invariant every night: Night {

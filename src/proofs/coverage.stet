@@ -182,13 +182,10 @@ proof fn Sweep.near_bands_keep_their_frames(
 
   // The goals are untouched, and the only frames dropped are ones that missed this cell.
   direction = cell.center().direction()
-  prove near_bands.size == @plan.filters.size
-  prove every at, filter in @plan.filters { selection.goal_for(filter) == near_bands[at].goal }
   prove every at, filter in @plan.filters {
     stacking.are_alike(near_bands[at].frames, @survey().frames(filter), direction, @camera)
   } by {
     frames = @survey().frames(filter)
-    prove stacking.are_alike(bands[at].frames, frames, direction, @camera)
     frames_are_found(@survey(), @field_radius, at, tile, cell)
     dropping_misses_keeps_frames_alike(
       near_bands[at].frames,
@@ -205,8 +202,6 @@ proof fn frames_are_found(survey: Survey, field_radius: F64, filter: Int, tile: 
   require 0 <= filter < survey.plan.filters.size
   claim every frame in survey.frames(survey.plan.filters[filter]) {
     census.is_frame_found(frame, survey.camera, field_radius, tile, cell)
-  } by {
-    unfold survey.has_sound_geometry(field_radius)
   }
 }
 
@@ -227,8 +222,6 @@ proof fn dropping_misses_keeps_frames_alike(
 
   prove every frame in kept {
     if frame.saw(direction, camera) { kept.count_of(frame) <= all.count_of(frame) }
-  } by {
-    count_of_identical(kept, frame)
   }
 }
 

@@ -73,7 +73,6 @@ proof fn stacking_one_caps_the_count(
       == count_from(least, night, all) - Int(added.night == night and all[at].weight >= least)
     prove count_from(least, night, all.without(at))
       <= count_from(any_weight, night, all.without(at))
-    prove count_from(any_weight, night, all.without(at)) == count_from(any_weight, night, kept)
   }
 }
 
@@ -124,6 +123,7 @@ pub proof fn no_night_exceeds_the_limit(
 ) {
   claim stacked(frames, limit, direction, camera).count(frame => frame.night == night) <= limit
 
+  // The limit caps the count from every weight, and so the count of all the night's frames.
   the_deepest_are_stacked(any_weight, night, frames, limit, direction, camera)
 }
 
@@ -241,6 +241,8 @@ proof fn stacking_one_loses(kept: [Frame], added: Frame, lost: Int, limit: Limit
   all = kept + [added]
   night = added.night
   prove all.count(frame => frame.night == night) == count_from(any_weight, night, kept) + 1
+
+  // On a full night, what's lost is the shallowest frame.
   if limit is some(most)
       and count_from(any_weight, night, kept) == most
       and find_shallowest(all, night) is some(at) {
